@@ -1,0 +1,97 @@
+// The rule on order, between one archive that's already grouped and a new one.
+//
+// The grouped archive is given as `records`, the record of each of its copies in turn. The matches
+// are given as `places`, which has for each record the position of its copy in the new archive, or
+// none.
+
+pub spec fn keeps_order(records: [Size], places: [Size?]) -> Bool {
+  every j in 0..records.size {
+    every i in 0..j {
+      if places.get(records[i]) is some(some(a)) and places.get(records[j]) is some(some(b)) {
+        a < b
+      }
+    }
+  }
+}
+
+// Each record's floor is above every match that precedes it in the archive.
+pub spec fn are_floors(records: [Size], places: [Size?], floors: [Int]) -> Bool {
+  every j in 0..records.size {
+    every i in 0..j {
+      if places.get(records[i]) is some(some(place)) and floors.get(records[j]) is some(floor) {
+        place < floor
+      }
+    }
+  }
+}
+
+// Each record's ceiling is below every match that follows it in the archive.
+pub spec fn are_ceilings(records: [Size], places: [Size?], ceilings: [Int]) -> Bool {
+  every j in 0..records.size {
+    every i in 0..j {
+      if ceilings.get(records[i]) is some(ceiling) and places.get(records[j]) is some(some(place)) {
+        ceiling < place
+      }
+    }
+  }
+}
+
+// A record's floor is the first position that it could take without crossing a match.
+pub fn raise_floors(records: [Size], places: [Size?], edit floors: [Int]) {
+  claim are_floors(records, places, floors)
+  claim every id, floor in floors { floor >= (old floors)[id] }
+
+  var floor = 0
+  for at, id in records {
+    invariant are_floors(records[..at], places, floors)
+    invariant every i in 0..at {
+      if places.get(records[i]) is some(some(place)) { place < floor }
+    }
+
+    floors[id] = max(floors[id], floor)
+    if places[id] is some(place) { floor = max(floor, place + 1) }
+  }
+}
+
+// A record's ceiling is the last position that it could take without crossing a match.
+pub fn lower_ceilings(records: [Size], places: [Size?], edit ceilings: [Int]) {
+  claim are_ceilings(records, places, ceilings)
+  claim every id, ceiling in ceilings { ceiling <= (old ceilings)[id] }
+
+  var ceiling = Int.max_value()
+  for at, id in reverse records {
+    invariant are_ceilings(records[at..], places, ceilings)
+    invariant every j in at..records.size {
+      if places.get(records[j]) is some(some(place)) { ceiling < place }
+    }
+
+    ceilings[id] = min(ceilings[id], ceiling)
+    if places[id] is some(place) { ceiling = min(ceiling, place - 1) }
+  }
+}
+
+// Drops each match that crosses one that comes earlier in the archive.
+pub fn drop_crossing(records: [Size], edit places: [Size?]) {
+  claim keeps_order(records, places)
+  claim every id, place in places { place is none or place == (old places)[id] }
+
+  var first = 0
+  for id in records {
+    place = places[id] else continue
+    if place < first { places[id] = none } else { first = place + 1 }
+  }
+}
+
+test "floors and ceilings leave a record the gap between its matched neighbors" {
+  places: List<Size?> = [none, some(6), none, some(2)]
+  var floors = [0; 4], ceilings = [9; 4]
+  raise_floors([3, 2, 1, 0], places, edit floors)
+  lower_ceilings([3, 2, 1, 0], places, edit ceilings)
+  expect floors == [7, 3, 3, 0] and ceilings == [9, 9, 5, 5]
+}
+
+test "the later of two crossing matches is dropped" {
+  var places: List<Size?> = [some(1), some(0), none, some(2)]
+  drop_crossing([0, 1, 2, 3], edit places)
+  expect places == [some(1), none, none, some(2)]
+}
