@@ -1,0 +1,221 @@
+// The matching state, which puts every copy in a record. It takes one archive at a time. Other code
+// only proposes matches, and this module takes those that the rules allow.
+import ./archive { RelayCopy, RelayTime }
+import ./crossing
+
+// The forwarding window, in nanoseconds. It holds any Duration that isn't negative.
+pub type Window = i128 where 0 <= it <= 1_152_921_504_606_846_976_000
+
+// What the copies of one event have in common. A record with only one copy is unmatched.
+pub data Record { body: Text, earliest: RelayTime, latest: RelayTime }
+
+// `records` has the id of each copy's record.
+pub data Archive { copies: List<RelayCopy>, records: List<Size> }
+
+spec fn covers(record: Record, member: RelayCopy) -> Bool {
+  record.body == member.body and record.earliest <= member.time <= record.latest
+}
+
+spec fn is_covered(archive: Archive, records: [Record]) -> Bool {
+  archive.records.size == archive.copies.size and every at, id in archive.records {
+    id < records.size and covers(records[id], archive.copies[at])
+  }
+}
+
+// Whenever two copies in `a` share records with two copies in `b`, they're in the same order. Of an
+// archive and itself, this says that no record has two of its copies.
+pub spec fn agree(a: [Size], b: [Size]) -> Bool {
+  every a2 in 0..a.size {
+    every a1 in 0..a2 {
+      every b1 in 0..b.size {
+        every b2 in 0..b.size {
+          if a[a1] == b[b1] and a[a2] == b[b2] { b1 < b2 }
+        }
+      }
+    }
+  }
+}
+
+pub type Grouping {
+  pub readonly window: Window,
+  pub readonly archives: List<Archive> = [],
+  pub readonly records: List<Record> = [],
+}
+  // Every copy has a record, which has its body and spans its time.
+  claim every archive in @archives { is_covered(archive, @records) }
+  // No record spans more than the window.
+  claim every record in @records { record.latest - record.earliest <= @window }
+  // No two matches cross.
+  claim every a in @archives {
+    every b in @archives { agree(a.records, b.records) }
+  }
+
+pub fn Grouping.new(window: Window) -> Grouping { Grouping { window } }
+
+// A proposal that the copy at `position` in the new archive belongs in the record with this id.
+pub data Match { id: Size, position: Size }
+
+fn Record.admits(self, candidate: RelayCopy, window: Window) -> Bool {
+  @latest - window <= candidate.time <= @earliest + window and @body == candidate.body
+}
+
+// A new archive, partway through being matched with a grouping. The lists after `copies` have an
+// item for each record, as the crossing module describes.
+pub type Joining {
+  pub readonly grouping: Grouping,
+  pub readonly copies: List<RelayCopy>,
+  pub readonly places: List<Size?>,
+  pub readonly floors: List<Int>,
+  pub readonly ceilings: List<Int>,
+}
+  claim @places.size == @floors.size == @ceilings.size == @grouping.records.size
+  claim every id, place in @places {
+    if place is some(at) {
+      at < @copies.size and @grouping.records[id].admits(@copies[at], @grouping.window)
+    }
+  }
+  claim every archive in @grouping.archives {
+    crossing.keeps_order(archive.records, @places)
+      and crossing.are_floors(archive.records, @places, @floors)
+      and crossing.are_ceilings(archive.records, @places, @ceilings)
+  }
+
+pub fn Joining.new(take grouping: Grouping, take copies: List<RelayCopy>) -> Joining {
+  record_count = grouping.records.size
+  ceilings = List.filled(record_count, copies.size - 1)
+  Joining {
+    grouping,
+    copies,
+    places: List<Size?>.filled(record_count, none),
+    floors: List.filled(record_count, 0),
+    ceilings,
+  }
+}
+
+// Returns true if the record has no copy from this archive yet, and the rules let it have this one.
+pub fn Joining.allows(self, id: Size, position: Size) -> Bool {
+  @places[id] is none
+    and @floors[id] <= position <= @ceilings[id]
+    and @grouping.records[id].admits(@copies[position], @grouping.window)
+}
+
+// Returns the places of the proposed matches that can all be made.
+fn Joining.screen(self, proposals: [Match]) -> List<Size?> {
+  claim result.size == @places.size
+  claim every id, place in result {
+    if place is some(at) { at < @copies.size and @allows(id, at) }
+  }
+
+  claim every archive in @grouping.archives { crossing.keeps_order(archive.records, result) }
+
+  var fresh = List<Size?>.filled(@places.size, none)
+  for proposal in proposals {
+    if @allows(proposal.id, proposal.position) { fresh[proposal.id] = proposal.position }
+  }
+
+  // Floors and ceilings keep these matches from crossing earlier ones, but not each other.
+  for archive in @grouping.archives { crossing.drop_crossing(archive.records, edit fresh) }
+  fresh
+}
+
+// Makes the proposed matches that break no rule, and returns false if there are none. Each should
+// be for a different copy that isn't matched yet.
+pub fn Joining.accept(edit self, proposals: [Match]) -> Bool {
+  claim identical(@grouping, old @grouping) and @copies == old @copies
+
+  fresh = @screen(proposals)
+  @places = List.filled_by(fresh.size, id => fresh[id] else @places[id])
+  prove every archive in @grouping.archives { crossing.keeps_order(archive.records, @places) }
+  for archive in @grouping.archives {
+    crossing.raise_floors(archive.records, @places, edit @floors)
+    crossing.lower_ceilings(archive.records, @places, edit @ceilings)
+  }
+
+  fresh.any(place => place is not none)
+}
+
+// Returns the id of the record that each of the new archive's copies is matched with, if any.
+pub fn Joining.matched_records(self) -> List<Size?> {
+  claim result.size == @copies.size
+  claim every at, matched in result {
+    if matched is some(id) { id < @places.size and @places[id] == some(at) }
+  }
+
+  var matched = List<Size?>.filled(@copies.size, none)
+  for id, place in @places {
+    if place is some(at) { matched[at] = id }
+  }
+
+  matched
+}
+
+// Each id is either that of an old record whose place is there, or a new one that's used only once.
+spec fn follows(ids: [Size], places: [Size?]) -> Bool {
+  (every at, id in ids {
+    if id < places.size { places[id] == some(at) }
+  })
+    and every j in 0..ids.size {
+      every i in 0..j { ids[i] != ids[j] }
+    }
+}
+
+proof fn new_archive_agrees(earlier: [Size], ids: [Size], places: [Size?]) {
+  require every id in earlier { id < places.size }
+  require crossing.keeps_order(earlier, places), follows(ids, places)
+  claim agree(earlier, ids) and agree(ids, earlier)
+}
+
+// Adds the archive to the grouping. Each copy that wasn't matched gets a record of its own.
+pub fn Joining.finish(take self) -> Grouping {
+  // The grouping gains exactly these copies, and keeps those that it had.
+  claim result.window == old @grouping.window
+  claim result.archives.size == (old @grouping.archives).size + 1
+  claim result.archives[..result.archives.size - 1] == old @grouping.archives
+  claim result.archives[result.archives.size - 1].copies == old @copies
+
+  matched = @matched_records()
+  Joining { grouping, copies, places, .. } = take self
+  window = grouping.window
+  var records = take grouping.records, archives = take grouping.archives, ids = List<Size>()
+  spec before = records
+  for at, member in copies {
+    invariant ids.size == at and records.size >= before.size and follows(ids, places)
+    invariant every i, id in ids { id < records.size and covers(records[id], copies[i]) }
+    invariant every record in records { record.latest - record.earliest <= window }
+    invariant every id, record in before {
+      records[id].body == record.body
+        and records[id].earliest <= record.earliest
+        and records[id].latest >= record.latest
+        and if places[id] is some(place) and place >= at { records[id] == record }
+    }
+
+    if matched[at] is some(id) {
+      records[id].earliest = min(records[id].earliest, member.time)
+      records[id].latest = max(records[id].latest, member.time)
+      ids.push(id)
+    } else {
+      ids.push(records.size)
+      records.push(Record { body: member.body, earliest: member.time, latest: member.time })
+    }
+  }
+
+  prove every earlier in archives {
+    agree(earlier.records, ids) and agree(ids, earlier.records)
+  } by {
+    new_archive_agrees(earlier.records, ids, places)
+  }
+
+  archives.push(Archive { copies, records: ids })
+  Grouping { window, archives, records }
+}
+
+// Whatever was proposed, two copies in one record have equal bodies and times within the window,
+// and come from different archives.
+pub proof fn no_false_match(grouping: Grouping, a: Size, i: Size, b: Size, j: Size) {
+  require a < grouping.archives.size, i < grouping.archives[a].copies.size
+  require b < grouping.archives.size, j < grouping.archives[b].copies.size
+  require grouping.archives[a].records[i] == grouping.archives[b].records[j]
+  claim grouping.archives[a].copies[i].body == grouping.archives[b].copies[j].body
+  claim grouping.archives[a].copies[i].time - grouping.archives[b].copies[j].time <= grouping.window
+  claim a != b or i == j
+}
