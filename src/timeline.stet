@@ -1,0 +1,37 @@
+// Puts a grouping's records in one order, for a new archive to be lined up against.
+import ./grouping { Grouping }
+
+// Returns every record's id, by earliest relay time. Ties keep the order of the ids.
+pub fn by_time(grouping: Grouping) -> List<Size> {
+  var ids = List<Size>.filled_by(grouping.records.size, id => id)
+  ids.sort_by(id => grouping.records[id].earliest)
+  ids
+}
+
+// Returns every record's id, in an order that follows each archive, and otherwise goes by time.
+// Time alone would misplace an event that only a slow relay has. Three archives can order their
+// events in a circle, with no two of them crossing, and then the circle is cut somewhere.
+pub fn by_sequence(grouping: Grouping) -> List<Size> {
+  var predecessors = List.filled(grouping.records.size, List<Size>())
+  for archive in grouping.archives {
+    for at in 1..archive.records.size {
+      edit known = predecessors[archive.records[at]]
+      if known.last() != archive.records[at - 1] { known.push(archive.records[at - 1]) }
+    }
+  }
+
+  var order = List<Size>(), waiting = List<Size>(), is_seen = List.filled(predecessors.size, false)
+  for next in by_time(grouping) {
+    if not replace(edit is_seen[next], true) { waiting.push(next) }
+    while waiting.last() is some(id) {
+      if predecessors[id].pop() is some(before) {
+        if not replace(edit is_seen[before], true) { waiting.push(before) }
+      } else {
+        order.push(id)
+        _ = waiting.pop()
+      }
+    }
+  }
+
+  order
+}
