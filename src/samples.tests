@@ -1,5 +1,7 @@
 // Helpers that the tests of several modules share.
 import ./archive { RelayCopy }
+import ./grouping { Grouping }
+import ./rulebook { Sighting }
 
 // Builds an archive from words such as "a@3", which is the body "a" at time 3.
 pub fn copies_of(words: Str) -> List<RelayCopy> {
@@ -11,4 +13,32 @@ pub fn copies_of(words: Str) -> List<RelayCopy> {
   }
 
   copies
+}
+
+// Returns the copies in each record.
+pub fn sightings(grouping: Grouping) -> List<List<Sighting>> {
+  var records = List.filled(grouping.records.size, List<Sighting>())
+  for index, archive in grouping.archives {
+    for at, each in archive.copies {
+      sighting = Sighting { archive: index, line: each.line, time: each.time, body: each.body }
+      records[archive.records[at]].push(sighting)
+    }
+  }
+
+  records
+}
+
+// A generated copy. It has few bodies and times, so that they often repeat, tie and go backward.
+pub data Drawn { archive: Digit, body: Body, time: Digit }
+pub type Body = a | b | c
+pub type Digit = Int where 0 <= it <= 9
+
+// Deals the copies into archives, in the form that `copies_of` reads.
+pub fn deal(drawn: [Drawn], archive_count: Size) -> List<Text> {
+  var archives = List<Text>.filled(archive_count, "")
+  for each in drawn {
+    archives[each.archive % archive_count].add("{each.body.name}@{each.time} ")
+  }
+
+  archives
 }

@@ -1,0 +1,34 @@
+// The spec's rules in a slow and obvious form, which shares no logic with the program.
+
+// A copy, and which archive it's in.
+pub data Sighting { archive: Int, line: Int, time: i128, body: Text }
+
+pub fn is_one_event(copies: [Sighting], window: i128) -> Bool {
+  copies.all(a => copies.all(b => {
+    a.body == b.body and a.time - b.time <= window and (a.archive != b.archive or a.line == b.line)
+  }))
+}
+
+fn precedes_somewhere(first: [Sighting], second: [Sighting]) -> Bool {
+  first.any(a => second.any(b => a.archive == b.archive and a.line < b.line))
+}
+
+fn cross(a: [Sighting], b: [Sighting]) -> Bool {
+  precedes_somewhere(a, b) and precedes_somewhere(b, a)
+}
+
+pub fn has_crossing(records: [List<Sighting>]) -> Bool {
+  records.any(a => records.any(b => cross(a, b)))
+}
+
+// Returns true if some two records could be one without breaking a rule.
+pub fn has_split_event(records: [List<Sighting>], window: i128) -> Bool {
+  for j, second in records {
+    for first in records[..j] {
+      both = first + second
+      if is_one_event(both, window) and not records.any(other => cross(both, other)) { return true }
+    }
+  }
+
+  false
+}

@@ -1,0 +1,81 @@
+import ./grouping { Window }
+import ./rulebook
+import ./samples { Digit, Drawn, copies_of, deal, sightings }
+
+fn grouped(window: Window, archives: [Text]) -> Grouping {
+  var grouping = Grouping.new(window)
+  for words in archives { grouping = add_archive(grouping, copies_of(words)) }
+  grouping
+}
+
+// Shows each record as its body and its copies' times, such as "a@0,2".
+fn shown(window: Window, archives: [Text]) -> Text {
+  records = sightings(grouped(window, archives))
+  records.map(each => "{each[0].body}@{each.map(one => "{one.time}").join(",")}").join(" ")
+}
+
+fn expect_rules(grouping: Grouping) {
+  records = sightings(grouping)
+  expect records.all(each => each.size > 0 and rulebook.is_one_event(each, grouping.window))
+  expect not rulebook.has_crossing(records)
+  expect not rulebook.has_split_event(records, grouping.window)
+}
+
+test "one copy that's out of order doesn't spoil the other matches" {
+  expect shown(5, ["x@0 a@1 b@2", "a@1 b@2 x@3"]) == "x@0 a@1,1 b@2,2 x@3"
+}
+
+test "a repeated body takes as many matches as it can, and then the closest" {
+  expect shown(5, ["a@0 a@3", "a@3 a@6"]) == "a@0,3 a@3,6"
+  expect shown(5, ["a@0 a@3", "a@2"]) == "a@0 a@3,2"
+  expect shown(5, ["a@0", "a@0 a@4", "a@4"]) == "a@0,0 a@4,4"
+}
+
+test "a clock that steps back doesn't hide a match" {
+  expect shown(1, ["a@50 a@0 b@20", "a@51 a@1 b@21"]) == "a@50,51 a@0,1 b@20,21"
+}
+
+test "events that never share two archives may come in any order" {
+  expect shown(5, ["a@0", "b@1", "b@2 a@3"]) == "a@0,3 b@1,2"
+  expect shown(5, ["a@0 b@1", "b@1 c@2", "c@2 a@3"]) == "a@0,3 b@1,1 c@2,2"
+}
+
+test "of two matches that would cross, the closer one is made" {
+  expect shown(5, ["a@0 b@1", "b@1", "b@1 a@2"]) == "a@0 b@1,1,1 a@2"
+  expect shown(5, ["b@1", "a@0 b@1", "b@3 a@0"]) == "b@1,1 a@0,0 b@3"
+}
+
+test "empty archives change nothing" { expect shown(0, ["", "a@0", "", "a@0"]) == "a@0,0" }
+
+test "any archives keep the rules, and no event is split" (drawn: List<Drawn>, window: Digit) {
+  expect_rules(grouped(window, deal(drawn, each(2, 3, 5))))
+}
+
+// Returns the best (matches, -total delay), by the textbook table for a common subsequence.
+fn best_score(left: [RelayCopy], right: [RelayCopy], window: Int) -> (Int, Int) {
+  var above = List.filled(right.size + 1, (0, 0))
+  for a in left {
+    var scores: List<(Int, Int)> = [(0, 0)]
+    for at, b in right {
+      var options: List<(Int, Int)> = [scores[at], above[at + 1]]
+      delay = Int(a.time - b.time).abs()
+      if a.body == b.body and delay <= window {
+        options.push((above[at].0 + 1, above[at].1 - delay))
+      }
+
+      scores.push(options.max() else panic("there are at least two options"))
+    }
+
+    above = scores
+  }
+
+  above[right.size]
+}
+
+test "two archives get the most matches, with the least delay" (drawn: List<Drawn>, window: Digit) {
+  archives = deal(drawn, 2)
+  pairs = sightings(grouped(window, archives)).filter(each => each.size == 2)
+  total_delay = pairs.sum(pair => Int(pair[0].time - pair[1].time).abs())
+  expect (pairs.size, -total_delay)
+    == best_score(copies_of(archives[0]), copies_of(archives[1]), window)
+}
