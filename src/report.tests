@@ -1,0 +1,28 @@
+import ./samples { copies_of }
+import ./search
+
+fn lines_of(north: Str, south: Str) -> List<Text> {
+  var grouping = Grouping.new(5_000_000), lines = List<Text>()
+  for words in [north, south] { grouping = search.add_archive(grouping, copies_of(words)) }
+  each_line(grouping, ["north", "south"], line => lines.push(line))
+  lines
+}
+
+test "an event lists its relays, fastest first, with their delays" {
+  expect lines_of("a@2500001", "a@0") == [
+    `{"kind":"event","body":"a","copies":[{"relay":"south","line":1,"time":"0","delay_ms":0},`
+      + `{"relay":"north","line":1,"time":"2500001","delay_ms":2.500001}]}`,
+  ]
+}
+
+test "an unmatched copy has a record of its own, and its body is escaped" {
+  expect lines_of("", `"a"@7`) == [
+    `{"kind":"unmatched","body":"\"a\"",`
+      + `"copies":[{"relay":"south","line":1,"time":"7","delay_ms":0}]}`,
+  ]
+}
+
+test "records come in order of their earliest time, and ties by archive and line" {
+  lines = lines_of("d@5 c@5 a@9", "e@5 a@1 b@2")
+  expect lines.map(line => json.decode<Line>(line).body) == ["a", "b", "d", "c", "e"]
+}
