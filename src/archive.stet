@@ -19,6 +19,7 @@ pub table Problem | message: Str {
 pub data BadLine { line: Int, problem: Problem }
 
 const separators = ascii_set(" \t")
+const byte_order_mark = "\u{feff}"
 
 fn parse_time(stamp: Str) -> RelayTime {
   timestamp = time.Timestamp.parse(stamp) catch _ { fail Problem.bad_time }
@@ -35,13 +36,15 @@ fn parse_copy(line: Int, bytes: [u8]) -> RelayCopy {
   RelayCopy { line, time: relay_time, stamp, body: text[stamp_end + 1..] }
 }
 
-// Parses consecutive lines of an archive, the first of which has the number `first_line`.
-pub fn parse_lines(first_line: Int, lines: [List<u8>]) -> List<RelayCopy> {
-  var copies = List<RelayCopy>()
-  for index, bytes in lines {
+// Parses a whole archive. Lines end with LF or CR LF, and blank ones are skipped.
+pub fn parse(contents: [u8]) -> List<RelayCopy> {
+  var copies = List<RelayCopy>(), line = 0
+  for bytes in (contents.strip_prefix(byte_order_mark) else contents).split('\n') {
+    line += 1
     if bytes.trim().is_empty() { continue }
-    line = first_line + index
-    copies.push(parse_copy(line, bytes) catch problem { fail BadLine { line, problem } })
+    copies.push(parse_copy(line, bytes.strip_suffix("\r") else bytes) catch problem {
+      fail BadLine { line, problem }
+    })
   }
 
   copies
