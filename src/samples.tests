@@ -42,3 +42,10 @@ pub fn deal(drawn: [Drawn], archive_count: Size) -> List<Text> {
 
   archives
 }
+
+// Spells words like those that `copies_of` reads as an archive, with their times as seconds.
+pub fn in_archive_format(words: Str) -> Text {
+  copies_of(words)
+    .map(each => "2027-01-07T08:00:{each.stamp.pad_start(2, '0')}Z {each.body}\n")
+    .join("")
+}

@@ -1,0 +1,71 @@
+// These tests run the readers and the matcher together, on a simulated disk.
+import sim
+import system { FakeDisk }
+import ./archive
+import ./readers { Failure }
+import ./rulebook { Sighting }
+import ./samples { Digit, Drawn, deal, in_archive_format, sightings }
+
+// The matcher's records, published after each change so that `always` can read them.
+shared port Published = Board { post, records }
+
+type Board { posted: List<List<Sighting>> = [] }
+
+fn Board.post(edit self, records: [List<Sighting>]) { @posted = copy records }
+fn Board.records(self) -> List<List<Sighting>> { @posted }
+
+with Published = Board {}, Fs, Disk, FileInfo, FileControl = FakeDisk.new()
+
+fn nothing_crosses() -> Bool { not rulebook.has_crossing(Published.records()) }
+
+// Every order of tasks and every fault has to give what one reader would, up to the first archive
+// that failed.
+fn expect_same_as_one_reader(window: Window, archives: [Text]) {
+  var paths = List<Path>()
+  for index, words in archives {
+    Fs.files["relay{index}"] = in_archive_format(words).into_bytes()
+    paths.push("./relay{index}")
+  }
+
+  var matcher = Matcher.new(window)
+  failures = always(nothing_crosses, () => simulate(() => {
+    readers.read_all(paths, delivery => {
+      matcher.receive(delivery)
+      Published.post(sightings(matcher.grouping))
+    })
+  }))
+
+  matched = matcher.grouping.archives.size
+  expect matched + matcher.early.size + failures.size == archives.size
+  expect failures.is_empty() == (matched == archives.size)
+  if not sim.had_generated_fault() { expect failures.is_empty() }
+
+  var expected = Grouping.new(window)
+  for words in archives[..matched] {
+    expected = search.add_archive(expected, archive.parse(in_archive_format(words)))
+  }
+
+  expect sightings(matcher.grouping) == sightings(expected)
+}
+
+const second = 1_000_000_000
+
+test "readers that race over conflicting archives never cause a crossing" {
+  expect_same_as_one_reader(4 * second, [
+    "a@0 b@1 c@2 a@3", "b@3 a@4 c@5", "c@6 a@7 b@5", "a@8 b@2",
+  ])
+}
+
+test "nor do they over any archives" (drawn: List<Drawn>, window: Digit) {
+  expect_same_as_one_reader(window * second, deal(drawn, 3))
+}
+
+test "an archive waits for those before it" {
+  var matcher = Matcher.new(5)
+  for (index, matched) in [(2, 0), (0, 1), (1, 3)] {
+    matcher.receive(Delivery { index, copies: Frozen.of(samples.copies_of("a@{index}")) })
+    expect matcher.grouping.archives.size == matched
+  }
+
+  expect matcher.grouping.archives.map(each => each.copies[0].time) == [0, 1, 2]
+}
