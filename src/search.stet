@@ -5,9 +5,19 @@ import ./chains { Candidate, Chains }
 import ./grouping { Grouping, Joining, Match }
 import ./timeline
 
-// The positions of the unmatched copies that have one body, in two orders. They differ if the
-// relay's clock ever stepped back.
-data Repeats { by_position: List<Size> = [], by_time: List<Size> = [] }
+// The most copies that a record weighs in one round. Without a limit, a sensor that's stuck on one
+// body would take quadratic time and memory.
+type Limit = Int where it >= 4
+
+// Few records can afford to weigh more copies each.
+fn limit_for(record_count: Size) -> Limit { max(32, 4_000_000 / max(record_count, 1)) }
+
+// The positions of the unmatched copies that have one body.
+data Repeats {
+  by_position: List<Size> = [],
+  by_time: List<Size> = [],  // This order differs only if the relay's clock stepped back.
+  next_in_turn: Int = 0,     // This is how far pairing the copies off in order has got.
+}
 
 fn unmatched_by_body(joining: Joining) -> Map<Str, Repeats> {
   var bodies = Map<Str, Repeats>()
@@ -38,32 +48,95 @@ fn Repeats.shortlist(self, joining: Joining, id: Size) -> [Size] {
   if in_order.size < in_time.size { in_order } else { in_time }
 }
 
+// Returns true if some record could have more of these copies in its window than it can weigh.
+fn Repeats.is_crowded(self, joining: Joining, limit: Limit) -> Bool {
+  for last in limit..@by_time.size {
+    span = joining.copies[@by_time[last]].time - joining.copies[@by_time[last - limit]].time
+    if span <= 2 * joining.grouping.window { return true }
+  }
+
+  false
+}
+
+// Returns the first `reach` positions that the record could take from `center` on, and then the
+// last ones before it, up to twice that many in all.
+fn allowed_around(
+  joining: Joining,
+  id: Size,
+  positions: [Size],
+  center: Int,
+  reach: Int,
+) -> List<Size> {
+  var allowed = List<Size>()
+  for at in positions[center..] {
+    if allowed.size == reach { break }
+    if joining.allows(id, at) { allowed.push(at) }
+  }
+
+  for at in reverse positions[..center] {
+    if allowed.size == 2 * reach { break }
+    if joining.allows(id, at) { allowed.push(at) }
+  }
+
+  allowed
+}
+
+// Returns the positions that the record should weigh, which are empty only if it can take none.
+fn Repeats.choices(edit self, joining: Joining, id: Size, limit: Limit) -> List<Size> {
+  shortlist = @shortlist(joining, id)
+  if shortlist.size <= limit { return shortlist.filter(at => joining.allows(id, at)) }
+
+  // The copies that are closest in time suit a steady stream, and those that are next in turn suit
+  // a burst that a relay held up. If the clock stepped back, these searches are only guesses.
+  earliest = joining.grouping.records[id].earliest
+  closest = shortlist.partition_point(at => joining.copies[at].time < earliest)
+  in_turn = shortlist.partition_point(at => at < @next_in_turn)
+  var choices = allowed_around(joining, id, shortlist, in_turn, limit / 4)
+  first = choices.first() else return choices
+  next_in_turn = first + 1
+  choices.append(allowed_around(joining, id, shortlist, closest, limit / 4))
+  @next_in_turn = next_in_turn
+  choices
+}
+
 fn candidate(joining: Joining, id: Size, position: Size) -> Candidate {
   gap = joining.copies[position].time - joining.grouping.records[id].earliest
   Candidate { position, gap: gap.abs() }
 }
 
-// Returns the best chain of matches that are still open, taking the records in the given order.
-fn propose(joining: Joining, order: [Size]) -> List<Match> {
-  bodies = unmatched_by_body(joining)
+// Returns the best chain of matches with these copies, taking the records in the given order.
+fn propose(
+  joining: Joining,
+  order: [Size],
+  take bodies: Map<Str, Repeats>,
+  limit: Limit,
+) -> List<Match> {
   var chains = Chains.new(joining.copies.size)
   for id in order {
     if joining.places[id] is not none { continue }
-    repeats = bodies.get(joining.grouping.records[id].body) else continue
-    positions = repeats.shortlist(joining, id).filter(at => joining.allows(id, at))
-    chains.extend(id, positions.map(at => candidate(joining, id, at)))
+    edit repeats = bodies.get(joining.grouping.records[id].body) else continue
+    chains.extend(id, repeats.choices(joining, id, limit).map(at => candidate(joining, id, at)))
   }
 
   chains.best()
 }
 
-// Returns the grouping with one more archive, whose copies are matched wherever they can be.
-pub fn add_archive(take grouping: Grouping, take copies: List<RelayCopy>) -> Grouping {
+fn add_with_limit(take grouping: Grouping, take copies: List<RelayCopy>, limit: Limit) -> Grouping {
   order = timeline.by_sequence(grouping)
   var joining = Joining.new(grouping, copies)
 
-  // `order` also ranks records that no archive does, so a chain can pass over a lawful match.
-  // Later rounds pick those up.
-  while joining.accept(propose(joining, order)) {}
+  // Crowded bodies sit out the first round. Its matches then narrow their choices.
+  var uncrowded = unmatched_by_body(joining)
+  uncrowded.retain((_, repeats) => not repeats.is_crowded(joining, limit))
+  _ = joining.accept(propose(joining, order, uncrowded, limit))
+
+  // A chain can also pass over a lawful match, since `order` ranks records that no archive does.
+  while joining.accept(propose(joining, order, unmatched_by_body(joining), limit)) {}
   joining.finish()
+}
+
+// Returns the grouping with one more archive, whose copies are matched wherever they can be.
+pub fn add_archive(take grouping: Grouping, take copies: List<RelayCopy>) -> Grouping {
+  limit = limit_for(grouping.records.size)
+  add_with_limit(grouping, copies, limit)
 }

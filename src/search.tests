@@ -79,3 +79,38 @@ test "two archives get the most matches, with the least delay" (drawn: List<Draw
   expect (pairs.size, -total_delay)
     == best_score(copies_of(archives[0]), copies_of(archives[1]), window)
 }
+
+// Groups the archives with the smallest limit, so that even short ones are crowded.
+fn grouped_in_a_crowd(window: Window, archives: [Text]) -> Grouping {
+  var grouping = Grouping.new(window)
+  for words in archives { grouping = add_with_limit(grouping, copies_of(words), 4) }
+  grouping
+}
+
+// Returns `count` copies of one body, `step` apart.
+fn stuck(count: Size, start: Int, step: Int) -> Text {
+  List.filled_by(count, i => "a@{start + i * step} ").join("")
+}
+
+test "crowded archives keep the rules too" (drawn: List<Drawn>, window: Digit) {
+  expect_rules(grouped_in_a_crowd(window, deal(drawn, each(2, 3, 5))))
+}
+
+test "a burst of one body is matched in full, even if a relay held it up" {
+  step = each(0, 1)
+  grouping = grouped_in_a_crowd(500, [stuck(100, 0, step), stuck(100, each(0, 50, 300), step)])
+  expect grouping.records.size == 100
+}
+
+test "a crowded body is matched close in time with a relay that started late" {
+  grouping = grouped_in_a_crowd(500, [stuck(100, 0, 10), stuck(50, 501, 10)])
+  expect grouping.records.count(record => record.latest - record.earliest == 1) == 50
+}
+
+test "a crowded body doesn't push out a rare one" {
+  archives: List<Text> = [
+    stuck(50, 0, 0) + "b@0 " + stuck(10, 0, 0),
+    stuck(10, 0, 0) + "b@0 " + stuck(50, 0, 0),
+  ]
+  expect grouped_in_a_crowd(0, archives).records.count(record => record.body == "b") == 1
+}
