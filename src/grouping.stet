@@ -52,6 +52,14 @@ pub type Grouping {
 
 pub fn Grouping.new(window: Window) -> Grouping { Grouping { window } }
 
+// This grouping has the other's window and archives, and then one with exactly these copies.
+pub spec fn Grouping.extends(self, other: Grouping, copies: [RelayCopy]) -> Bool {
+  @window == other.window
+    and @archives.size == other.archives.size + 1
+    and @archives[..other.archives.size] == other.archives
+    and @archives[other.archives.size].copies == copies
+}
+
 // A proposal that the copy at `position` in the new archive belongs in the record with this id.
 pub data Match { id: Size, position: Size }
 
@@ -167,11 +175,7 @@ proof fn new_archive_agrees(earlier: [Size], ids: [Size], places: [Size?]) {
 
 // Adds the archive to the grouping. Each copy that wasn't matched gets a record of its own.
 pub fn Joining.finish(take self) -> Grouping {
-  // The grouping gains exactly these copies, and keeps those that it had.
-  claim result.window == old @grouping.window
-  claim result.archives.size == (old @grouping.archives).size + 1
-  claim result.archives[..result.archives.size - 1] == old @grouping.archives
-  claim result.archives[result.archives.size - 1].copies == old @copies
+  claim result.extends(old @grouping, old @copies)
 
   matched = @matched_records()
   Joining { grouping, copies, places, .. } = take self

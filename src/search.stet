@@ -137,6 +137,8 @@ fn add_with_limit(take grouping: Grouping, take copies: List<RelayCopy>, limit: 
 
 // Returns the grouping with one more archive, whose copies are matched wherever they can be.
 pub fn add_archive(take grouping: Grouping, take copies: List<RelayCopy>) -> Grouping {
+  claim result.extends(old grouping, old copies)
+
   limit = limit_for(grouping.records.size)
   add_with_limit(grouping, copies, limit)
 }
