@@ -22,3 +22,25 @@
 6. The same archives give the same output, whichever reader is faster and in whatever order they're
    named.
 7. If an archive can't be read in full, the command fails and prints no records.
+
+## Other rules that a user would notice
+- `--window` has no default. Two copies that are exactly the window apart can match.
+- Two copies in one archive never match each other, even if they're identical.
+- An archive's order is that of its lines. Its times may tie or go backward.
+- Bodies are compared byte for byte, including their spaces. An empty body is a bad line.
+- Blank lines, a byte-order mark and the CR of a CR LF are ignored. The last line needs no ending.
+- Times count to the nanosecond, and are printed as the archive spells them.
+- Archives are matched one at a time, in the order of their names, and a match is never undone. So
+  with three or more, the result may not have the fewest records possible, and renaming an archive
+  can change a close call.
+- A body is *crowded* in an archive if it comes more than a limit of times within twice the window.
+  The limit is 4,000,000 divided by the number of records so far, and at least 32. Crowded bodies
+  are matched after the others, and each record weighs only the copies that are closest in time or
+  next in turn. The seven rules still hold, but more copies may be left unmatched, mostly when a
+  relay's delay spans many repeats.
+- Records with the same earliest time are in the order of their first archive's name, and then its
+  lines. A record's copies are in order of delay, and then of name.
+- Naming one file twice, by any path or link, is a wrong command line.
+- Every archive that can't be read or parsed is reported, with its first bad line. If both kinds of
+  failure occur, the exit code is 2.
+- Up to 16 archives are read at once.
