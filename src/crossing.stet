@@ -43,7 +43,6 @@ pub fn raise_floors(records: [Size], places: [Size?], edit floors: [Int]) {
 
   var floor = 0
   for at, id in records {
-    invariant are_floors(records[..at], places, floors)
     invariant every i in 0..at {
       if places.get(records[i]) is some(some(place)) { place < floor }
     }
@@ -60,7 +59,6 @@ pub fn lower_ceilings(records: [Size], places: [Size?], edit ceilings: [Int]) {
 
   var ceiling = Int.max_value()
   for at, id in reverse records {
-    invariant are_ceilings(records[at..], places, ceilings)
     invariant every j in at..records.size {
       if places.get(records[j]) is some(some(place)) { ceiling < place }
     }

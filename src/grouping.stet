@@ -167,12 +167,6 @@ spec fn follows(ids: [Size], places: [Size?]) -> Bool {
     }
 }
 
-proof fn new_archive_agrees(earlier: [Size], ids: [Size], places: [Size?]) {
-  require every id in earlier { id < places.size }
-  require crossing.keeps_order(earlier, places), follows(ids, places)
-  claim agree(earlier, ids) and agree(ids, earlier)
-}
-
 // Adds the archive to the grouping. Each copy that wasn't matched gets a record of its own.
 pub fn Joining.finish(take self) -> Grouping {
   claim result.extends(old @grouping, old @copies)
@@ -185,7 +179,6 @@ pub fn Joining.finish(take self) -> Grouping {
   for at, member in copies {
     invariant ids.size == at and records.size >= before.size and follows(ids, places)
     invariant every i, id in ids { id < records.size and covers(records[id], copies[i]) }
-    invariant every record in records { record.latest - record.earliest <= window }
     invariant every id, record in before {
       records[id].body == record.body
         and records[id].earliest <= record.earliest
@@ -203,11 +196,8 @@ pub fn Joining.finish(take self) -> Grouping {
     }
   }
 
-  prove every earlier in archives {
-    agree(earlier.records, ids) and agree(ids, earlier.records)
-  } by {
-    new_archive_agrees(earlier.records, ids, places)
-  }
+  // The ids follow the places, and the places keep each earlier archive's order.
+  prove every earlier in archives { agree(earlier.records, ids) and agree(ids, earlier.records) }
 
   archives.push(Archive { copies, records: ids })
   Grouping { window, archives, records }

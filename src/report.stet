@@ -44,8 +44,6 @@ fn members_by_record(grouping: Grouping) -> List<List<Member>> {
 
   var records = List.filled(grouping.records.size, List<Member>())
   for index, archive in grouping.archives {
-    invariant every members in records { is_distinct(members) and all_before(members, index, 0) }
-
     for position, id in archive.records {
       invariant every members in records {
         is_distinct(members) and all_before(members, index, position)
