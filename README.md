@@ -39,8 +39,8 @@ For any parsed archives, whatever matches the search proposes:
 - That matches are found at all: no two records are left apart that could lawfully be one. And for
   two archives without a crowded body (see NOTES.md), no other choice has more matches, or as many
   with less delay.
-- Parsing, handing each archive to the matcher, and printing the records with their delays. The
-  printed output is checked against the rules above on generated archives.
+- Parsing the archives and the window, handing each archive to the matcher, and printing the records
+  with their delays. The printed output is checked against the rules above on generated archives.
 - That the readers' speed and the order of the arguments don't change the output, and that a failed
   read fails the command. A simulation varies the order of tasks, fails the disk, and checks at every
   step that no matches cross.
