@@ -22,6 +22,15 @@ spec fn is_covered(archive: Archive, records: [Record]) -> Bool {
   }
 }
 
+// One of these copies is in the record with this id, and has this time. `ids` has their records.
+pub spec fn has_copy_at(copies: [RelayCopy], ids: [Size], id: Int, time: Int) -> Bool {
+  any at in 0..min(copies.size, ids.size) { ids[at] == id and copies[at].time == time }
+}
+
+pub spec fn was_relayed_at(archives: [Archive], id: Int, time: Int) -> Bool {
+  any archive in archives { has_copy_at(archive.copies, archive.records, id, time) }
+}
+
 // Whenever two copies in `a` share records with two copies in `b`, they're in the same order. Of an
 // archive and itself, this says that no record has two of its copies.
 pub spec fn agree(a: [Size], b: [Size]) -> Bool {
@@ -43,6 +52,10 @@ pub type Grouping {
 }
   // Every copy has a record, which has its body and spans its time.
   claim every archive in @archives { is_covered(archive, @records) }
+  // Every record has a copy at each end of its span, so none is empty.
+  claim every id, record in @records {
+    was_relayed_at(@archives, id, record.earliest) and was_relayed_at(@archives, id, record.latest)
+  }
   // No record spans more than the window.
   claim every record in @records { record.latest - record.earliest <= @window }
   // No two matches cross.
@@ -184,6 +197,14 @@ pub fn Joining.finish(take self) -> Grouping {
         and records[id].earliest <= record.earliest
         and records[id].latest >= record.latest
         and if places[id] is some(place) and place >= at { records[id] == record }
+    }
+
+    invariant every id, record in records {
+      was_relayed_at(archives, id, record.earliest) or has_copy_at(copies, ids, id, record.earliest)
+    }
+
+    invariant every id, record in records {
+      was_relayed_at(archives, id, record.latest) or has_copy_at(copies, ids, id, record.latest)
     }
 
     if matched[at] is some(id) {
