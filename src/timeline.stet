@@ -1,8 +1,24 @@
 // Puts a grouping's records in one order, for a new archive to be lined up against.
-import ./grouping { Grouping }
+import ./grouping { Grouping, Record }
+
+// `ids` has each record once, by earliest relay time and then by id.
+pub spec fn is_timeline(ids: [Size], records: [Record]) -> Bool {
+  ids.size == records.size
+    and (every id in ids { id < records.size })
+    and (every id in 0..records.size {
+      any listed in ids { listed == id }
+    })
+    and every j in 0..ids.size {
+      every i in 0..j {
+        (records[ids[i]].earliest, ids[i]) < (records[ids[j]].earliest, ids[j])
+      }
+    }
+}
 
 // Returns every record's id, by earliest relay time. Ties keep the order of the ids.
 pub fn by_time(grouping: Grouping) -> List<Size> {
+  claim is_timeline(result, grouping.records)
+
   var ids = List<Size>.filled_by(grouping.records.size, id => id)
   ids.sort_by(id => grouping.records[id].earliest)
   ids
