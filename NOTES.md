@@ -40,6 +40,7 @@
   relay's delay spans many repeats.
 - Records with the same earliest time are in the order of their first archive's name, and then its
   lines. A record's copies are in order of delay, and then of name.
+- `delay_ms` is a 64-bit float, so a delay of months may be rounded. The order uses the exact one.
 - Naming one file twice, by any path or link, is a wrong command line.
 - Every archive that can't be read or parsed is reported, with its first bad line. If both kinds of
   failure occur, the exit code is 2.

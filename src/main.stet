@@ -67,9 +67,7 @@ fn main() -> u8 {
     return exit_code
   }
 
-  io.with_stdout(
-    add => report.each_line(matcher.grouping, relays, line => add("{line}\n"))
-  ) catch e {
+  report.print(matcher.grouping, relays) catch e {
     return complain(exit_output_lost, "the output is incomplete: {e.unquoted()}")
   }
 

@@ -1,11 +1,14 @@
+import system { FakeStdout }
 import ./samples { copies_of }
 import ./search
 
+with Stdout = FakeStdout {}
+
 fn lines_of(north: Str, south: Str) -> List<Text> {
-  var grouping = Grouping.new(5_000_000), lines = List<Text>()
+  var grouping = Grouping.new(5_000_000)
   for words in [north, south] { grouping = search.add_archive(grouping, copies_of(words)) }
-  each_line(grouping, ["north", "south"], line => lines.push(line))
-  lines
+  print(grouping, ["north", "south"])
+  Stdout.out.utf8_lossy().lines().map(line => Text(line))
 }
 
 test "an event lists its relays, fastest first, with their delays" {
@@ -25,4 +28,9 @@ test "an unmatched copy has a record of its own, and its body is escaped" {
 test "records come in order of their earliest time, and ties by archive and line" {
   lines = lines_of("d@5 c@5 a@9", "e@5 a@1 b@2")
   expect lines.map(line => json.decode<Line>(line).body) == ["a", "b", "d", "c", "e"]
+}
+
+test "copies with equal delays are in order of name" {
+  expect json.decode<Line>(lines_of("a@7", "a@7")[0]).copies.map(each => each.relay)
+    == ["north", "south"]
 }
