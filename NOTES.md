@@ -24,7 +24,8 @@
 7. If an archive can't be read in full, the command fails and prints no records.
 
 ## Other rules that a user would notice
-- `--window` has no default. Two copies that are exactly the window apart can match.
+- `--window` has no default, and is a whole number of microseconds. Two copies that are exactly the
+  window apart can match.
 - Two copies in one archive never match each other, even if they're identical.
 - An archive's order is that of its lines. Its times may tie or go backward.
 - Bodies are compared byte for byte, including their spaces. An empty body is a bad line.

@@ -43,6 +43,8 @@ fn find_repeat(files: [cli.File]) -> (Text, Text)? {
 }
 
 fn report_failure(failure: readers.Failure, relays: [Text]) -> u8 {
+  claim result == if failure is :unreadable(_) { 2 } else { 1 }
+
   match failure {
     :unreadable(e) => complain(exit_bad_argument, e.unquoted())
     :bad_line(index, bad) =>
@@ -51,6 +53,24 @@ fn report_failure(failure: readers.Failure, relays: [Text]) -> u8 {
 }
 
 fn main() -> u8 {
+  // The records are those for the window on the command line, to the nanosecond.
+  claim before report.print(grouping, _) {
+    any cli.read<Options>(_, _, _, _, _) returned given {
+      grouping.window == given.window.micros() * 1000
+    }
+  }
+
+  // Records are printed only if no reader failed, at most once, and in no other way.
+  claim before report.print(_, _) {
+    last readers.read_all returned failed_reads and failed_reads.is_empty()
+  }
+
+  claim report.print.calls.size <= 1
+  claim never uses Stdout except [report.print, cli.read, cli.report]
+
+  // It reports success only once all of them are printed.
+  claim if cli.read<Options> returned _ { (result == 0) == (report.print returned _) }
+
   options = cli.read<Options>("relay-dedup") catch e { return cli.report(e) }
 
   // The order of the archives can decide between possible matches, so it's always by name.
@@ -64,6 +84,7 @@ fn main() -> u8 {
   var matcher = Matcher.new(i128(options.window.micros()) * 1000)
   failures = readers.read_all(files.map(file => file.path()), delivery => matcher.receive(delivery))
   if failures.map(failure => report_failure(failure, relays)).max() is some(exit_code) {
+    prove exit_code != 0
     return exit_code
   }
 

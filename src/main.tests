@@ -36,6 +36,27 @@ test "it lists each event, and each copy that's unmatched" with scenarios {
   })
 }
 
+// `edge` is the last time that's within the window of 08:00:00, and `beyond` is a nanosecond later.
+table Edge | window: Str | edge: Str         | beyond: Str          | delay_ms: F64 {
+  zero     | "0s"        | "08:00:00"        | "08:00:00.000000001" | 0.0
+  least    | "1us"       | "08:00:00.000001" | "08:00:00.000001001" | 0.001
+  usual    | "250ms"     | "08:00:00.25"     | "08:00:00.250000001" | 250.0
+  fraction | "1.000001s" | "08:00:01.000001" | "08:00:01.000001001" | 1000.001
+  long     | "1h30m"     | "09:30:00"        | "09:30:00.000000001" | 5_400_000.0
+}
+
+test "the window ends at its last nanosecond, whichever relay is first" with scenarios {
+  row = each(Edge.all)
+  (early, late) = each(("a", "b"), ("b", "a"))
+  with_tool(() => {
+    write_file(early, "2027-01-07T08:00:00Z x")
+    write_file(late, "2027-01-07T{row.edge}Z x")
+    expect delays_of("-w {row.window} a b") == [[0.0, row.delay_ms]]
+    write_file(late, "2027-01-07T{row.beyond}Z x")
+    expect delays_of("-w {row.window} a b") == [[0.0], [0.0]]
+  })
+}
+
 test "every archive that fails is named, and no records are printed" with scenarios {
   bad = "relay-dedup: bad:2: expected an RFC 3339 time, such as 2027-01-07T08:00:00.250Z\n"
   missing = "relay-dedup: missing: no such file or folder\n"
@@ -51,6 +72,7 @@ table Mistake | arguments: Str              | message: Str {
   no_window   | "north"                     | "--window"
   no_unit     | "-w 5 north"                | "--window"
   negative    | "--window=-1s north"        | "--window has to be a length of time"
+  too_fine    | "-w 1500ns north"           | "--window has to be a length of time"
   no_archive  | "-w 1s"                     | "ARCHIVE"
   repeated    | "-w 1s north south ./north" | "./north and north are the same archive"
 }
@@ -82,6 +104,12 @@ test "whatever fails, a run that succeeds has printed everything" with scenarios
 
 data PrintedCopy { relay: Text, line: Int, time: Text, delay_ms: F64 }
 data PrintedRecord is Json { kind: Text, body: Text, copies: List<PrintedCopy> }
+
+fn delays_of(arguments: Str) -> List<List<F64>> {
+  run_command(arguments).stdout
+    .lines()
+    .map(line => json.decode<PrintedRecord>(line).copies.map(each => each.delay_ms))
+}
 
 // Checks that a printed record is true to the archives, which are named by their indexes.
 fn checked_record(line: Str, archives: [Text]) -> List<Sighting> {

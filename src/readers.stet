@@ -16,6 +16,19 @@ pub type Failure = unreadable(io.Error) | bad_line(index: Size, bad: BadLine)
 shared port Deliveries = mailbox.Mailbox<Delivery, ()>
 
 fn read_archive(index: Size, path: Path) -> Failure? {
+  // An archive is delivered whole, under its own index, unless a failure is returned for it.
+  claim before mailbox.call<Delivery, ()>(_, delivery, _) { delivery.index == index }
+  claim before archive.parse(parsed_bytes) {
+    any io.Reader.read_all returned bytes { parsed_bytes == bytes }
+  }
+
+  claim before mailbox.call<Delivery, ()>(_, delivery, _) {
+    any archive.parse(_) returned parsed_copies { delivery.copies.value == parsed_copies }
+  }
+
+  claim before io.reader(opened) { identical(opened, path) }
+  claim (result is none) == (mailbox.call<Delivery, ()> returned _)
+
   contents = io.reader(path).read_all() catch e { return :unreadable(e) }
   parsed = cores.compute(() => Frozen.of(archive.parse(contents))) catch bad {
     return :bad_line(index, bad)
@@ -33,6 +46,12 @@ fn read_archive(index: Size, path: Path) -> Failure? {
 // each of the others, in the order of `paths`. One failure doesn't stop the other readers, so that
 // what's reported doesn't depend on which is faster.
 pub fn read_all(paths: [Path], receive: fn(take Delivery)) -> List<Failure> {
+  claim if result.is_empty() {
+    every read_archive(_, _) returned outcome { outcome is none }
+  }
+
+  claim before read_archive(at, path) { 0 <= at < paths.size and identical(path, paths[at]) }
+
   with Deliveries = mailbox.new() {
     (_, outcomes) = tasks.all(
       () => mailbox.serve(Deliveries, receive),

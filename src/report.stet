@@ -113,6 +113,8 @@ fn line_for(grouping: Grouping, relays: [Text], id: Size, members: [Member]) -> 
 
 // Prints a line for each record, earliest first. `relays` has the name of each archive.
 pub fn print(grouping: Grouping, relays: [Text]) {
+  require relays.size == grouping.archives.size  // No archive was lost on its way to the matcher.
+
   // No record is skipped or repeated, and nothing else is printed.
   claim if succeeds {
     listed = members_by_record(grouping)
