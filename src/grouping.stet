@@ -80,6 +80,13 @@ fn Record.admits(self, candidate: RelayCopy, window: Window) -> Bool {
   @latest - window <= candidate.time <= @earliest + window and @body == candidate.body
 }
 
+// No two records have the same copy.
+spec fn are_distinct(places: [Size?]) -> Bool {
+  every a, first in places {
+    every b, second in places { a == b or first is none or first != second }
+  }
+}
+
 // A new archive, partway through being matched with a grouping. The lists after `copies` have an
 // item for each record, as the crossing module describes.
 pub type Joining {
@@ -90,6 +97,7 @@ pub type Joining {
   pub readonly ceilings: List<Int>,
 }
   claim @places.size == @floors.size == @ceilings.size == @grouping.records.size
+  claim are_distinct(@places)
   claim every id, place in @places {
     if place is some(at) {
       at < @copies.size and @grouping.records[id].admits(@copies[at], @grouping.window)
@@ -113,6 +121,11 @@ pub fn Joining.new(take grouping: Grouping, take copies: List<RelayCopy>) -> Joi
   }
 }
 
+// No record has the copy at this position yet.
+pub spec fn Joining.is_unmatched(self, position: Int) -> Bool {
+  every place in @places { not (place is some(at) and at == position) }
+}
+
 // Returns true if the record has no copy from this archive yet, and the rules let it have this one.
 pub fn Joining.allows(self, id: Size, position: Size) -> Bool {
   @places[id] is none
@@ -122,16 +135,29 @@ pub fn Joining.allows(self, id: Size, position: Size) -> Bool {
 
 // Returns the places of the proposed matches that can all be made.
 fn Joining.screen(self, proposals: [Match]) -> List<Size?> {
-  claim result.size == @places.size
+  claim result.size == @places.size and are_distinct(result)
   claim every id, place in result {
-    if place is some(at) { at < @copies.size and @allows(id, at) }
+    if place is some(at) { at < @copies.size and @is_unmatched(at) and @allows(id, at) }
   }
 
   claim every archive in @grouping.archives { crossing.keeps_order(archive.records, result) }
 
-  var fresh = List<Size?>.filled(@places.size, none)
+  var fresh = List<Size?>.filled(@places.size, none), owners = @matched_records()
   for proposal in proposals {
-    if @allows(proposal.id, proposal.position) { fresh[proposal.id] = proposal.position }
+    invariant every id, place in fresh {
+      if place is some(at) {
+        at < owners.size and owners[at] == some(id) and @is_unmatched(at)
+      }
+    }
+
+    invariant every at, owner in owners {
+      if owner is none { @is_unmatched(at) }
+    }
+
+    if @allows(proposal.id, proposal.position) and owners[proposal.position] is none {
+      fresh[proposal.id] = proposal.position
+      owners[proposal.position] = proposal.id
+    }
   }
 
   // Floors and ceilings keep these matches from crossing earlier ones, but not each other.
@@ -139,8 +165,7 @@ fn Joining.screen(self, proposals: [Match]) -> List<Size?> {
   fresh
 }
 
-// Makes the proposed matches that break no rule, and returns false if there are none. Each should
-// be for a different copy that isn't matched yet.
+// Makes the proposed matches that break no rule, and returns false if there are none.
 pub fn Joining.accept(edit self, proposals: [Match]) -> Bool {
   claim identical(@grouping, old @grouping) and @copies == old @copies
 
@@ -160,6 +185,10 @@ pub fn Joining.matched_records(self) -> List<Size?> {
   claim result.size == @copies.size
   claim every at, matched in result {
     if matched is some(id) { id < @places.size and @places[id] == some(at) }
+  }
+
+  claim every id, place in @places {
+    if place is some(at) { result[at] == some(id) }
   }
 
   var matched = List<Size?>.filled(@copies.size, none)

@@ -45,3 +45,11 @@ test "a record takes only one copy from an archive" {
   var grouping = starting_with("a@0")
   expect grouping.offer("a@0 a@0", [[(0, 0)], [(0, 1)]]) == [0, 1]
 }
+
+test "a copy goes to the first record that it's proposed for, and the other may take another" {
+  var grouping = starting_with("a@0")
+  expect grouping.offer("a@1", []) == [1]
+  rounds: List<List<(Size, Size)>> =
+    each([[(0, 0), (1, 0)], [(1, 1)]], [[(0, 0)], [(1, 0)], [(1, 1)]])
+  expect grouping.offer("a@2 a@3", rounds) == [0, 1]
+}
