@@ -36,15 +36,40 @@ pub spec fn are_ceilings(records: [Size], places: [Size?], ceilings: [Int]) -> B
   }
 }
 
+// Some match that precedes the record in the archive rules out every position below `floor`.
+pub spec fn needs_floor(records: [Size], places: [Size?], id: Int, floor: Int) -> Bool {
+  any j in 0..records.size {
+    any i in 0..j {
+      records[j] == id and places.get(records[i]) is some(some(place)) and floor <= place + 1
+    }
+  }
+}
+
+// Some match that follows the record in the archive rules out every position above `ceiling`.
+pub spec fn needs_ceiling(records: [Size], places: [Size?], id: Int, ceiling: Int) -> Bool {
+  any j in 0..records.size {
+    any i in 0..j {
+      records[i] == id and places.get(records[j]) is some(some(place)) and ceiling >= place - 1
+    }
+  }
+}
+
 // A record's floor is the first position that it could take without crossing a match.
 pub fn raise_floors(records: [Size], places: [Size?], edit floors: [Int]) {
   claim are_floors(records, places, floors)
   claim every id, floor in floors { floor >= (old floors)[id] }
+  claim every id, floor in floors {
+    floor <= max((old floors)[id], 0) or needs_floor(records, places, id, floor)
+  }
 
   var floor = 0
   for at, id in records {
     invariant every i in 0..at {
       if places.get(records[i]) is some(some(place)) { place < floor }
+    }
+
+    invariant floor == 0 or any i in 0..at {
+      places.get(records[i]) is some(some(place)) and floor == place + 1
     }
 
     floors[id] = max(floors[id], floor)
@@ -56,11 +81,18 @@ pub fn raise_floors(records: [Size], places: [Size?], edit floors: [Int]) {
 pub fn lower_ceilings(records: [Size], places: [Size?], edit ceilings: [Int]) {
   claim are_ceilings(records, places, ceilings)
   claim every id, ceiling in ceilings { ceiling <= (old ceilings)[id] }
+  claim every id, ceiling in ceilings {
+    ceiling == (old ceilings)[id] or needs_ceiling(records, places, id, ceiling)
+  }
 
   var ceiling = Int.max_value()
   for at, id in reverse records {
     invariant every j in at..records.size {
       if places.get(records[j]) is some(some(place)) { ceiling < place }
+    }
+
+    invariant ceiling == Int.max_value() or any j in at..records.size {
+      places.get(records[j]) is some(some(place)) and ceiling == place - 1
     }
 
     ceilings[id] = min(ceilings[id], ceiling)

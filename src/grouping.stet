@@ -108,6 +108,17 @@ pub type Joining {
       and crossing.are_floors(archive.records, @places, @floors)
       and crossing.are_ceilings(archive.records, @places, @ceilings)
   }
+  // Floors and ceilings only rule out positions that would cross a match.
+  claim every id, floor in @floors {
+    floor <= 0 or any archive in @grouping.archives {
+      crossing.needs_floor(archive.records, @places, id, floor)
+    }
+  }
+  claim every id, ceiling in @ceilings {
+    ceiling >= @copies.size - 1 or any archive in @grouping.archives {
+      crossing.needs_ceiling(archive.records, @places, id, ceiling)
+    }
+  }
 
 pub fn Joining.new(take grouping: Grouping, take copies: List<RelayCopy>) -> Joining {
   record_count = grouping.records.size
