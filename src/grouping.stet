@@ -220,9 +220,25 @@ spec fn follows(ids: [Size], places: [Size?]) -> Bool {
     }
 }
 
+// This grouping has every match that the joining made, and none of its records has shrunk.
+pub spec fn Grouping.completes(self, joining: Joining) -> Bool {
+  @extends(joining.grouping, joining.copies)
+    and (every id, place in joining.places {
+      if place is some(at) {
+        @archives[joining.grouping.archives.size].records.get(at) == some(id)
+      }
+    })
+    and every id, before in joining.grouping.records {
+      @records.get(id) is some(after)
+        and after.body == before.body
+        and after.earliest <= before.earliest
+        and after.latest >= before.latest
+    }
+}
+
 // Adds the archive to the grouping. Each copy that wasn't matched gets a record of its own.
 pub fn Joining.finish(take self) -> Grouping {
-  claim result.extends(old @grouping, old @copies)
+  claim result.completes(old self)
 
   matched = @matched_records()
   Joining { grouping, copies, places, .. } = take self
@@ -232,6 +248,10 @@ pub fn Joining.finish(take self) -> Grouping {
   for at, member in copies {
     invariant ids.size == at and records.size >= before.size and follows(ids, places)
     invariant every i, id in ids { id < records.size and covers(records[id], copies[i]) }
+    invariant every id, place in places {
+      if place is some(position) and position < at { ids[position] == id }
+    }
+
     invariant every id, record in before {
       records[id].body == record.body
         and records[id].earliest <= record.earliest

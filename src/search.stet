@@ -3,6 +3,7 @@
 import ./archive { RelayCopy }
 import ./chains { Candidate, Chains }
 import ./grouping { Grouping, Joining, Match }
+import ./splitting
 import ./timeline
 
 // The most copies that a record weighs in one round. Without a limit, a sensor that's stuck on one

@@ -1,0 +1,165 @@
+// The rule that no event is split without cause, and why adding an archive keeps it. This module
+// has no code that runs.
+import ./grouping { Archive, Grouping, Joining, was_relayed_at }
+
+spec fn precedes_in(records: [Size], first: Int, second: Int) -> Bool {
+  any j in 0..records.size {
+    any i in 0..j { records[i] == first and records[j] == second }
+  }
+}
+
+// Some archive has a copy from the first record, and later one from the second.
+spec fn precedes(archives: [Archive], first: Int, second: Int) -> Bool {
+  any archive in archives { precedes_in(archive.records, first, second) }
+}
+
+// If the two were one record, it would have two copies from one archive, or cross a third record.
+spec fn order_parts(archives: [Archive], first: Int, second: Int) -> Bool {
+  precedes(archives, first, second) or any third: Size {
+    precedes(archives, first, third) and precedes(archives, third, second)
+  }
+}
+
+// Making the two records one would break a rule.
+spec fn must_stay_apart(grouping: Grouping, a: Int, b: Int) -> Bool {
+  grouping.records.get(a) is some(x)
+    and grouping.records.get(b) is some(y)
+    and (x.body != y.body
+      or x.latest - y.earliest > grouping.window
+      or y.latest - x.earliest > grouping.window
+      or order_parts(grouping.archives, a, b)
+      or order_parts(grouping.archives, b, a))
+}
+
+pub spec fn has_no_split(grouping: Grouping) -> Bool {
+  every b in 0..grouping.records.size {
+    every a in 0..b { must_stay_apart(grouping, a, b) }
+  }
+}
+
+// No record could take any copy that's still unmatched.
+pub spec fn is_exhausted(joining: Joining) -> Bool {
+  every id in 0..joining.places.size {
+    every position in 0..joining.copies.size {
+      not (joining.is_unmatched(position) and joining.allows(id, position))
+    }
+  }
+}
+
+// Once the matches are exhausted, adding the archive splits no event.
+pub proof fn adds_no_split(joining: Joining, after: Grouping) {
+  require has_no_split(joining.grouping), is_exhausted(joining), after.completes(joining)
+  claim has_no_split(after)
+
+  old_count = joining.grouping.records.size
+  prove every b in 0..after.records.size {
+    every a in 0..b { must_stay_apart(after, a, b) }
+  } by {
+    if b < old_count {
+      stay_apart(joining, after, a, b)
+    } else {
+      ids = after.archives[joining.grouping.archives.size].records
+      has_new_copy(joining, after, b)
+      if a < old_count {
+        prove every position, id in ids {
+          if id == b { must_stay_apart(after, a, b) }
+        } by {
+          refused_for_cause(joining, after, a, position)
+        }
+      } else {
+        has_new_copy(joining, after, a)
+        prove precedes_in(ids, a, b) or precedes_in(ids, b, a)
+      }
+    }
+  }
+}
+
+proof fn order_is_kept(joining: Joining, after: Grouping, first: Int, second: Int) {
+  require after.completes(joining)
+  claim if precedes(joining.grouping.archives, first, second) {
+    precedes(after.archives, first, second)
+  }
+}
+
+// Records only gain copies, so a reason to keep two apart never goes away.
+proof fn stay_apart(joining: Joining, after: Grouping, a: Int, b: Int) {
+  require after.completes(joining), must_stay_apart(joining.grouping, a, b)
+  claim must_stay_apart(after, a, b)
+
+  order_is_kept(joining, after, a, b)
+  order_is_kept(joining, after, b, a)
+  prove every first: Size {
+    every second: Size {
+      if precedes(joining.grouping.archives, first, second) {
+        precedes(after.archives, first, second)
+      }
+    }
+  } by {
+    order_is_kept(joining, after, first, second)
+  }
+}
+
+proof fn has_new_copy(joining: Joining, after: Grouping, id: Int) {
+  require after.completes(joining), joining.grouping.records.size <= id < after.records.size
+  claim any each in after.archives[joining.grouping.archives.size].records { each == id }
+
+  prove was_relayed_at(after.archives, id, after.records[id].earliest)
+}
+
+// A copy that got a record of its own couldn't have joined an older one.
+proof fn refused_for_cause(joining: Joining, after: Grouping, a: Size, position: Size) {
+  require is_exhausted(joining), after.completes(joining), a < joining.grouping.records.size
+  require position < joining.copies.size
+
+  spec ids = after.archives[joining.grouping.archives.size].records
+
+  require ids[position] >= joining.grouping.records.size
+
+  claim must_stay_apart(after, a, ids[position])
+
+  b = ids[position]
+  earlier = joining.grouping.archives
+  prove joining.is_unmatched(position)
+  prove not joining.allows(a, position)
+  if joining.places[a] is some(place) {
+    prove precedes_in(ids, a, b) or precedes_in(ids, b, a)
+  } else if position < joining.floors[a] {
+    prove every archive in earlier {
+      every j in 0..archive.records.size {
+        every i in 0..j {
+          if archive.records[j] == a
+              and joining.places.get(archive.records[i]) is some(some(place))
+              and position <= place {
+            order_parts(after.archives, b, a)
+          }
+        }
+      }
+    } by {
+      prove precedes_in(archive.records, archive.records[i], a)
+      order_is_kept(joining, after, archive.records[i], a)
+      prove precedes_in(ids, b, archive.records[i])
+      prove precedes(after.archives, b, archive.records[i])
+    }
+
+    prove order_parts(after.archives, b, a)
+  } else if position > joining.ceilings[a] {
+    prove every archive in earlier {
+      every j in 0..archive.records.size {
+        every i in 0..j {
+          if archive.records[i] == a
+              and joining.places.get(archive.records[j]) is some(some(place))
+              and position >= place {
+            order_parts(after.archives, a, b)
+          }
+        }
+      }
+    } by {
+      prove precedes_in(archive.records, a, archive.records[j])
+      order_is_kept(joining, after, a, archive.records[j])
+      prove precedes_in(ids, archive.records[j], b)
+      prove precedes(after.archives, archive.records[j], b)
+    }
+
+    prove order_parts(after.archives, a, b)
+  }
+}
