@@ -37,13 +37,15 @@ pub spec fn has_no_split(grouping: Grouping) -> Bool {
   }
 }
 
-// No record could take any copy that's still unmatched.
-pub spec fn is_exhausted(joining: Joining) -> Bool {
-  every id in 0..joining.places.size {
-    every position in 0..joining.copies.size {
-      not (joining.is_unmatched(position) and joining.allows(id, position))
-    }
+// The record couldn't take any copy that's still unmatched.
+pub spec fn can_take_none(joining: Joining, id: Size) -> Bool {
+  id >= joining.places.size or every position in 0..joining.copies.size {
+    not (joining.is_unmatched(position) and joining.allows(id, position))
   }
+}
+
+pub spec fn is_exhausted(joining: Joining) -> Bool {
+  every id in 0..joining.places.size { can_take_none(joining, id) }
 }
 
 // Once the matches are exhausted, adding the archive splits no event.

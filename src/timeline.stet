@@ -28,6 +28,8 @@ pub fn by_time(grouping: Grouping) -> List<Size> {
 // Time alone would misplace an event that only a slow relay has. Three archives can order their
 // events in a circle, with no two of them crossing, and then the circle is cut somewhere.
 pub fn by_sequence(grouping: Grouping) -> List<Size> {
+  claim every id in 0..grouping.records.size { result.has(id) }
+
   var predecessors = List.filled(grouping.records.size, List<Size>())
   for archive in grouping.archives {
     for at in 1..archive.records.size {
@@ -37,9 +39,22 @@ pub fn by_sequence(grouping: Grouping) -> List<Size> {
   }
 
   var order = List<Size>(), waiting = List<Size>(), is_seen = List.filled(predecessors.size, false)
-  for next in by_time(grouping) {
+  starts = by_time(grouping)
+  for done, next in starts {
+    invariant every id in starts[..done] { is_seen[id] }
+    invariant waiting.is_empty() and is_seen.size == grouping.records.size
+    invariant every id, seen in is_seen {
+      if seen { order.has(id) }
+    }
+
     if not replace(edit is_seen[next], true) { waiting.push(next) }
     while waiting.last() is some(id) {
+      invariant is_seen.size == grouping.records.size
+      invariant every each in starts[..done + 1] { is_seen[each] }
+      invariant every each, seen in is_seen {
+        if seen { order.has(each) or waiting.has(each) }
+      }
+
       if predecessors[id].pop() is some(before) {
         if not replace(edit is_seen[before], true) { waiting.push(before) }
       } else {
