@@ -8,6 +8,7 @@ import ./grouping { Window }
 import ./matcher { Matcher }
 import ./readers
 import ./report
+import ./splitting
 
 const exit_bad_line: u8 = 1
 const exit_bad_argument: u8 = 2  // cli exits with the same code for a wrong command line.
@@ -59,6 +60,9 @@ fn main() -> u8 {
       grouping.window == given.window.micros() * 1000
     }
   }
+
+  // No two of them could be one.
+  claim before report.print(grouping, _) { splitting.has_no_split(grouping) }
 
   // Records are printed only if no reader failed, at most once, and in no other way.
   claim before report.print(_, _) {

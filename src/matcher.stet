@@ -3,12 +3,15 @@ import ./archive { RelayCopy }
 import ./grouping { Grouping, Window }
 import ./readers { Delivery }
 import ./search
+import ./splitting
 
 // `early` has the archives that arrived before their turn, by index.
 pub type Matcher {
   pub readonly grouping: Grouping,
   early: Map<Size, Frozen<List<RelayCopy>>> = Map(),
 }
+  // No event is split among the archives that are matched so far.
+  claim splitting.has_no_split(@grouping)
   // No archive is left waiting once its turn has come.
   claim every index, _ in @early { index > @grouping.archives.size }
 
@@ -52,7 +55,7 @@ pub fn Matcher.receive(edit self, take delivery: Delivery) {
       held_in(@grouping, @early, index) == held_in(delivered.0, delivered.1, index)
     }
 
-    invariant @grouping.window == delivered.0.window
+    invariant @grouping.window == delivered.0.window and splitting.has_no_split(@grouping)
 
     so_far = replace(edit @grouping, Grouping.new(@grouping.window))
     @grouping = search.add_archive(so_far, copies.into_owned())
