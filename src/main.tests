@@ -57,6 +57,25 @@ test "the window ends at its last nanosecond, whichever relay is first" with sce
   })
 }
 
+test "archives are taken in the order of their whole names, byte by byte" with scenarios {
+  names = ["10", "9", "A/log", "a/log", "b/log", "log"]
+  with_tool(() => {
+    for name in names { write_file(name, "2027-01-07T08:00:00Z x") }
+    result = run_command("-w 0s {each(names.join(" "), names.reversed().join(" "))}")
+    expect json.decode<PrintedRecord>(result.stdout).copies.map(each => each.relay).join(" ")
+      == names.join(" ")
+  })
+}
+
+test "any body is printed as it was written" (text: Text) with scenarios {
+  body = "{text.replace("\n", "\r")}."
+  with_tool(() => {
+    write_file("a", "2027-01-07T08:00:00Z {body}\n")
+    expect run_command("-w 0s a").stdout.lines().map(line => json.decode<PrintedRecord>(line).body)
+      == [body]
+  })
+}
+
 test "every archive that fails is named, and no records are printed" with scenarios {
   bad = "relay-dedup: bad:2: expected an RFC 3339 time, such as 2027-01-07T08:00:00.250Z\n"
   missing = "relay-dedup: missing: no such file or folder\n"
@@ -65,6 +84,10 @@ test "every archive that fails is named, and no records are printed" with scenar
     expect run_command("-w 1s north missing") == CommandResult { exit_code: 2, stderr: missing }
     expect run_command("-w 1s missing north bad")
       == CommandResult { exit_code: 2, stderr: bad + missing }
+    write_file("worse", "2027-01-07T08:00:00Z\nnoon a\n")
+    worse = "relay-dedup: worse:1: expected a body after the time\n"
+    expect run_command("-w 1s worse missing bad")
+      == CommandResult { exit_code: 2, stderr: bad + missing + worse }
   })
 }
 
@@ -150,5 +173,6 @@ test "what's printed keeps every rule" (drawn: List<Drawn>, window: Digit) with 
     expect records.all(record => rulebook.is_one_event(record, window))
     expect not rulebook.has_crossing(records)
     expect not rulebook.has_split_event(records, window)
+    expect rulebook.is_in_order(records)
   })
 }

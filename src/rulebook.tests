@@ -32,3 +32,16 @@ pub fn has_split_event(records: [List<Sighting>], window: i128) -> Bool {
 
   false
 }
+
+// Records go by their earliest time, and then by their first archive and its line. A record's
+// copies go by time, and then by archive.
+pub fn is_in_order(records: [List<Sighting>]) -> Bool {
+  keys = records.map(record => {
+    earliest = record.min_by(each => each.time) else panic("no record is empty")
+    first = record.min_by(each => each.archive) else panic("no record is empty")
+    (earliest.time, first.archive, first.line)
+  })
+
+  keys.is_sorted()
+    and records.all(record => record.map(each => (each.time, each.archive)).is_sorted())
+}

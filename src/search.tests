@@ -92,6 +92,25 @@ fn stuck(count: Size, start: Int, step: Int) -> Text {
   List.filled_by(count, i => "a@{start + i * step} ").join("")
 }
 
+test limit_for {
+  0         => 4_000_000
+  1000      => 4000
+  121_212   => 33
+  125_000   => 32
+  9_000_000 => 32
+}
+
+test "a body is crowded if it comes more than the limit of times within twice the window" {
+  (words, expected) = each(
+    ("a@0 a@0 a@0 a@0", false),
+    ("a@0 a@1 a@2 a@3 a@10", true),
+    ("a@0 a@1 a@2 a@3 a@11", false),
+    ("a@50 a@60 a@0 a@51 a@52 a@53", true),
+  )
+  joining = Joining.new(Grouping.new(5), copies_of(words))
+  expect unmatched_by_body(joining).any((_, repeats) => repeats.is_crowded(joining, 4)) == expected
+}
+
 test "crowded archives keep the rules too" (drawn: List<Drawn>, window: Digit) {
   expect_rules(grouped_in_a_crowd(window, deal(drawn, each(2, 3, 5))))
 }
