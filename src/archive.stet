@@ -100,7 +100,6 @@ pub fn parse(contents: [u8]) -> List<RelayCopy> {
     invariant are_copies_of(copies, lines, line)
     invariant every at in 0..line { is_readable(lines[at]) }
 
-    prove bytes == lines[line]
     line += 1
     if bytes.trim().is_empty() { continue }
     copies.push(parse_copy(line, bytes.strip_suffix("\r") else bytes) catch problem {

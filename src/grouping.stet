@@ -182,6 +182,8 @@ pub fn Joining.accept(edit self, proposals: [Match]) -> Bool {
 
   fresh = @screen(proposals)
   @places = List.filled_by(fresh.size, id => fresh[id] else @places[id])
+
+  // The fresh matches keep their order among themselves, and lie between the floors and ceilings.
   prove every archive in @grouping.archives { crossing.keeps_order(archive.records, @places) }
   for archive in @grouping.archives {
     crossing.raise_floors(archive.records, @places, edit @floors)

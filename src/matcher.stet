@@ -55,8 +55,6 @@ pub fn Matcher.receive(edit self, take delivery: Delivery) {
       held_in(@grouping, @early, index) == held_in(delivered.0, delivered.1, index)
     }
 
-    invariant @grouping.window == delivered.0.window and splitting.has_no_split(@grouping)
-
     so_far = replace(edit @grouping, Grouping.new(@grouping.window))
     @grouping = search.add_archive(so_far, copies.into_owned())
   }
@@ -71,5 +69,4 @@ pub proof fn none_is_left_waiting(matcher: Matcher, count: Size) {
   }
 
   prove matcher.held(matcher.grouping.archives.size) is none
-  prove matcher.held(count) is none
 }

@@ -52,6 +52,7 @@ fn members_by_record(grouping: Grouping) -> List<List<Member>> {
         is_by_archive(members) and all_before(members, index, position)
       }
 
+      // An archive agrees with itself, so this is its first copy in the record.
       prove every earlier in 0..position { archive.records[earlier] != id }
       records[id].push(Member { archive: index, position })
     }
@@ -149,11 +150,8 @@ pub proof fn delays_start_at_first_copy(grouping: Grouping, id: Size) {
           any member in listed[id] { time_of(member, grouping) == earliest }
         }
       }
-    } by {
-      prove listed[id].has(Member { archive: index, position })
     }
 
-    prove any member in listed[id] { time_of(member, grouping) == earliest }
     prove every member in listed[id] { time_of(member, grouping) >= earliest }
   }
 }

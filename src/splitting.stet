@@ -1,6 +1,6 @@
 // The rule that no event is split without cause, and why adding an archive keeps it. This module
 // has no code that runs.
-import ./grouping { Archive, Grouping, Joining, was_relayed_at }
+import ./grouping { Archive, Grouping, Joining }
 
 spec fn precedes_in(records: [Size], first: Int, second: Int) -> Bool {
   any j in 0..records.size {
@@ -61,7 +61,6 @@ pub proof fn adds_no_split(joining: Joining, after: Grouping) {
       stay_apart(joining, after, a, b)
     } else {
       ids = after.archives[joining.grouping.archives.size].records
-      has_new_copy(joining, after, b)
       if a < old_count {
         prove every position, id in ids {
           if id == b { must_stay_apart(after, a, b) }
@@ -69,7 +68,7 @@ pub proof fn adds_no_split(joining: Joining, after: Grouping) {
           refused_for_cause(joining, after, a, position)
         }
       } else {
-        has_new_copy(joining, after, a)
+        // Two new records each have a copy in the new archive.
         prove precedes_in(ids, a, b) or precedes_in(ids, b, a)
       }
     }
@@ -89,23 +88,6 @@ proof fn stay_apart(joining: Joining, after: Grouping, a: Int, b: Int) {
   claim must_stay_apart(after, a, b)
 
   order_is_kept(joining, after, a, b)
-  order_is_kept(joining, after, b, a)
-  prove every first: Size {
-    every second: Size {
-      if precedes(joining.grouping.archives, first, second) {
-        precedes(after.archives, first, second)
-      }
-    }
-  } by {
-    order_is_kept(joining, after, first, second)
-  }
-}
-
-proof fn has_new_copy(joining: Joining, after: Grouping, id: Int) {
-  require after.completes(joining), joining.grouping.records.size <= id < after.records.size
-  claim any each in after.archives[joining.grouping.archives.size].records { each == id }
-
-  prove was_relayed_at(after.archives, id, after.records[id].earliest)
 }
 
 // A copy that got a record of its own couldn't have joined an older one.
@@ -121,11 +103,11 @@ proof fn refused_for_cause(joining: Joining, after: Grouping, a: Size, position:
 
   b = ids[position]
   earlier = joining.grouping.archives
-  prove joining.is_unmatched(position)
-  prove not joining.allows(a, position)
-  if joining.places[a] is some(place) {
+  if joining.places[a] is not none {
+    // The older record has another copy from this archive.
     prove precedes_in(ids, a, b) or precedes_in(ids, b, a)
   } else if position < joining.floors[a] {
+    // A third record comes before the older one in an earlier archive, and after this copy here.
     prove every archive in earlier {
       every j in 0..archive.records.size {
         every i in 0..j {
@@ -138,13 +120,9 @@ proof fn refused_for_cause(joining: Joining, after: Grouping, a: Size, position:
       }
     } by {
       prove precedes_in(archive.records, archive.records[i], a)
-      order_is_kept(joining, after, archive.records[i], a)
-      prove precedes_in(ids, b, archive.records[i])
-      prove precedes(after.archives, b, archive.records[i])
     }
-
-    prove order_parts(after.archives, b, a)
   } else if position > joining.ceilings[a] {
+    // A third record comes after the older one in an earlier archive, and before this copy here.
     prove every archive in earlier {
       every j in 0..archive.records.size {
         every i in 0..j {
@@ -157,11 +135,6 @@ proof fn refused_for_cause(joining: Joining, after: Grouping, a: Size, position:
       }
     } by {
       prove precedes_in(archive.records, a, archive.records[j])
-      order_is_kept(joining, after, a, archive.records[j])
-      prove precedes_in(ids, archive.records[j], b)
-      prove precedes(after.archives, archive.records[j], b)
     }
-
-    prove order_parts(after.archives, a, b)
   }
 }

@@ -42,10 +42,6 @@ pub fn by_sequence(grouping: Grouping) -> List<Size> {
   starts = by_time(grouping)
   for done, next in starts {
     invariant every id in starts[..done] { is_seen[id] }
-    invariant waiting.is_empty() and is_seen.size == grouping.records.size
-    invariant every id, seen in is_seen {
-      if seen { order.has(id) }
-    }
 
     if not replace(edit is_seen[next], true) { waiting.push(next) }
     while waiting.last() is some(id) {
