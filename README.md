@@ -29,18 +29,43 @@ Every copy is held in memory. On four cores, two million copies in 8 archives ta
 500 MB. The time grows with copies times archives, so a million in 200 archives take about 15 s.
 
 ## What's proved
-For any parsed archives, whatever matches the search proposes:
-- Every copy that the matcher adds is kept, and is listed in exactly one record.
-- The copies in a record have equal bodies, are all within the window of each other, and come from
-  different archives.
-- No two matches cross: two events that share two archives are in the same order in both.
+For archives of any size, in a run that doesn't panic or run out of memory:
+- **Parsing.** Each line that isn't blank becomes one copy, in order, with that line's number, time
+  and exact body. An archive is refused only if it has a bad line, and always then.
+- **Reading.** A reader either reports a failure, or sends all that it parsed under its archive's
+  number. The matcher keeps each archive that it receives whole, once, under that number, and has
+  matched them all when the last one is in.
+- **Matching.** Every copy is in exactly one record, and no record is empty. The copies in a record
+  have equal bodies, are all within the window of each other, and come from different archives. The
+  window is the one that was parsed from `--window`, to the nanosecond.
+- **Order.** No two matches cross: two events that share two archives are in the same order in both.
+- **No needless split.** No two records are left apart that those rules would let be one.
+- **Printing.** The output is one line for each record, earliest first, and nothing else. A line has
+  the record's body and each of its copies once, with the copy's own line number and time. They're in
+  order of delay and then of archive, and delays count from the first of them.
+- **Failing.** No record is printed if a reader failed. Once the command line is accepted, the exit
+  code is 0 only if every record was printed.
+
+The proofs rely on the standard library to read files, parse times and the command line, and write
+JSON. They don't follow an archive through the mailbox, from its reader to the matcher.
+
+## What's checked on every run
+The command panics, before it prints a record, if one of these fails:
+- The matcher receives no archive twice, and ends with as many as were named.
+- Each round of the search that has a match to choose from makes at least one. The proof that no
+  event is split relies on this.
 
 ## What's only tested
-- That matches are found at all: no two records are left apart that could lawfully be one. And for
-  two archives without a crowded body (see NOTES.md), no other choice has more matches, or as many
-  with less delay.
-- Parsing the archives and the window, handing each archive to the matcher, and printing the records
-  with their delays. The printed output is checked against the rules above on generated archives.
+- That an archive reaches the matcher unchanged, and is printed under its own name.
+- Which matches are chosen. For two archives without a crowded body (see NOTES.md), no other choice
+  has more matches, or as many with less delay.
+- That archives are taken in order of name, and that records with the same earliest time are in the
+  order of their first archive and line.
 - That the readers' speed and the order of the arguments don't change the output, and that a failed
   read fails the command. A simulation varies the order of tasks, fails the disk, and checks at every
   step that no matches cross.
+- That good archives are accepted, that a file which is named twice is refused, and the messages and
+  exit codes of failures.
+- The JSON's names and spelling. The printed output is also checked against the rules above on
+  generated archives, and at the window's last nanosecond.
+- That 16 archives are read at once, and that large ones finish.
