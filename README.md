@@ -31,7 +31,7 @@ Every copy is held in memory. On four cores, two million copies in 8 archives ta
 ## What's proved
 For archives of any size, in a run that doesn't panic or run out of memory:
 - **Parsing.** Each line that isn't blank becomes one copy, in order, with that line's number, time
-  and exact body. An archive is refused only if it has a bad line, and always then.
+  and exact body. The parser refuses an archive if it has a bad line, and only then.
 - **Reading.** A reader either reports a failure, or sends all that it parsed under its archive's
   number. The matcher keeps each archive that it receives whole, once, under that number, and has
   matched them all when the last one is in.
@@ -40,9 +40,9 @@ For archives of any size, in a run that doesn't panic or run out of memory:
   window is the one that was parsed from `--window`, to the nanosecond.
 - **Order.** No two matches cross: two events that share two archives are in the same order in both.
 - **No needless split.** No two records are left apart that those rules would let be one.
-- **Printing.** The output is one line for each record, earliest first, and nothing else. A line has
-  the record's body and each of its copies once, with the copy's own line number and time. They're in
-  order of delay and then of archive, and delays count from the first of them.
+- **Printing.** Unless writing fails, the output is one line for each record, earliest first, and
+  nothing else. A line has the record's body and each of its copies once, with the copy's own line
+  number and time. They're in order of delay and then of archive, and delays count from the first.
 - **Failing.** No record is printed if a reader failed. Once the command line is accepted, the exit
   code is 0 only if every record was printed.
 
@@ -62,8 +62,8 @@ The command panics, before it prints a record, if one of these fails:
 - That archives are taken in order of name, and that records with the same earliest time are in the
   order of their first archive and line.
 - That the readers' speed and the order of the arguments don't change the output, and that a failed
-  read fails the command. A simulation varies the order of tasks, fails the disk, and checks at every
-  step that no matches cross.
+  read fails the command. A simulation varies the order of tasks, fails the disk, and checks at
+  every step that no matches cross.
 - That good archives are accepted, that a file which is named twice is refused, and the messages and
   exit codes of failures.
 - The JSON's names and spelling. The printed output is also checked against the rules above on
