@@ -91,6 +91,15 @@ test "every archive that fails is named, and no records are printed" with scenar
   })
 }
 
+test "an archive that can't even be looked up doesn't hide another's bad line" with scenarios {
+  with_tool(() => {
+    scenarios.main_host().edit_disk(disk => disk.denied.push("north"))
+    stderr = "relay-dedup: bad:2: expected an RFC 3339 time, such as 2027-01-07T08:00:00.250Z\n"
+      + "relay-dedup: north: access is denied\n"
+    expect run_command("-w 1s north bad") == CommandResult { exit_code: 2, stderr }
+  })
+}
+
 table Mistake | arguments: Str              | message: Str {
   no_window   | "north"                     | "--window"
   no_unit     | "-w 5 north"                | "--window"
