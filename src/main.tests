@@ -100,6 +100,48 @@ test "an archive that can't even be looked up doesn't hide another's bad line" w
   })
 }
 
+// What an archive can turn out to be, and what's reported after its name.
+table Condition | exit_code: Int | complaint: Str {
+  good          | 0              | ""
+  bad_line      | 1              | ":1: the line isn't UTF-8"
+  missing       | 2              | ": no such file or folder"
+  folder        | 2              | ": it's a folder"
+  denied        | 2              | ": access is denied"
+}
+
+fn Condition.set_up(self, name: Str) {
+  match self {
+    :good => write_file(name, south)
+    :bad_line => write_file(name, [0xff])
+    :missing => {}
+    :folder => write_file("{name}/inside", south)
+    :denied => scenarios.main_host().edit_disk(disk => disk.denied.push(name))
+  }
+}
+
+test "in any mix of archives, each that fails is reported once" with scenarios {
+  conditions = [each(Condition.all), each(Condition.all), each(Condition.all)]
+  with_tool(() => {
+    var stderr = ""
+    for index, condition in conditions {
+      condition.set_up("{index}")
+      if condition != :good { stderr.add("relay-dedup: {index}{condition.complaint}\n") }
+    }
+
+    result = run_command("-w 1s 0 1 2")
+    expect result.stderr == stderr
+    expect some(Int(result.exit_code)) == conditions.map(condition => condition.exit_code).max()
+    expect result.stdout.is_empty() == (result.exit_code != 0)
+  })
+}
+
+test "whatever fails, a file that's named twice is never matched with itself" with scenarios {
+  with_tool(() => {
+    result = simulate(() => run_command("-w 1s north ./north"))
+    expect result.exit_code != 0 and result.stdout == ""
+  })
+}
+
 table Mistake | arguments: Str              | message: Str {
   no_window   | "north"                     | "--window"
   no_unit     | "-w 5 north"                | "--window"
