@@ -30,17 +30,24 @@ fn complain(exit_code: u8, message: Str) -> u8 {
   io.report(exit_code, "relay-dedup: {system.unquoted_line(message)}")
 }
 
-// Returns two names for one file, if there are any. Its copies would all match themselves.
-fn find_repeat(files: [cli.File]) -> (Text, Text)? {
-  var names = Map<(Int, Int), Text>()
+// Whether one file is named twice. Its copies would all match themselves.
+type Repeat = absent | found(first: Text, second: Text) | unknown(io.Error)
+
+fn find_repeat(files: [cli.File]) -> Repeat {
+  var names = Map<(Int, Int), Text>(), repeat = Repeat.absent
   for file in files {
-    stat = io.stat(file.path()) else continue  // Its reader will report that it's missing.
+    looked_up = io.stat(file.path()) catch e {
+      repeat = :unknown(e)
+      continue
+    }
+
+    stat = looked_up else continue  // Its reader will report that it's missing.
     identity = (stat.device, stat.inode)
-    if names.get(identity) is some(first) { return (first, file.text()) }
+    if names.get(identity) is some(first) { return :found(first, file.text()) }
     names[identity] = file.text()
   }
 
-  none
+  repeat
 }
 
 fn report_failure(failure: readers.Failure, relays: [Text]) -> u8 {
@@ -80,8 +87,8 @@ fn main() -> u8 {
   // The order of the archives can decide between possible matches, so it's always by name.
   files = options.archives.sorted_by(file => file.text())
   relays: List<Text> = files.map(file => file.text())
-  repeat = find_repeat(files) catch e { return complain(exit_bad_argument, e.unquoted()) }
-  if repeat is some((first, second)) {
+  repeat = find_repeat(files)
+  if repeat is :found(first, second) {
     return complain(exit_bad_argument, "{first} and {second} are the same archive")
   }
 
@@ -91,6 +98,9 @@ fn main() -> u8 {
     prove exit_code != 0
     return exit_code
   }
+
+  // A failed lookup is usually reported by that archive's reader, along with the other failures.
+  if repeat is :unknown(e) { return complain(exit_bad_argument, e.unquoted()) }
 
   report.print(matcher.grouping, relays) catch e {
     return complain(exit_output_lost, "the output is incomplete: {e.unquoted()}")
