@@ -38,3 +38,10 @@ expect_events 200000 stuck*
 # More archives than there are readers, or files that the program may have open.
 for relay in $(seq 300); do archive 100 "$relay" 0 100 > "small$relay"; done
 (ulimit -n 128 && expect_events 100 small*)
+
+# A stuck sensor and one other event. The relay's first run of copies is too early to match, and
+# its second comes after that event, so matching it would cross.
+repeat() { yes "2027-01-07T$2Z $3" | head -n "$1"; }
+{ repeat 300000 08:01:00 stuck; repeat 1 08:01:00 open; } > fenced1
+{ repeat 300000 08:00:00 stuck; repeat 1 08:00:58 open; repeat 300000 08:01:00 stuck; } > fenced2
+expect_events 900001 fenced1 fenced2
