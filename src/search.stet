@@ -1,9 +1,10 @@
 // Finds the matches for a new archive. It only proposes them, so a mistake here can't break the
 // rules in the grouping module. Its own claims say that it goes on until no match is left to make.
-import ./archive { RelayCopy }
+import ./archive { RelayCopy, RelayTime }
 import ./chains { Candidate, Chains }
 import ./grouping { Grouping, Joining, Match }
 import ./splitting
+import ./time_index { Span, TimeIndex }
 import ./timeline
 
 // The most copies that a record weighs in one round. Without a limit, a sensor that's stuck on one
@@ -17,6 +18,7 @@ fn limit_for(record_count: Size) -> Limit { max(32, 4_000_000 / max(record_count
 data Repeats {
   by_position: List<Size> = [],
   by_time: List<Size> = [],  // This order differs only if the relay's clock stepped back.
+  crowd: TimeIndex? = none,  // For a crowded body, this has the times in order of position.
   next_in_turn: Int = 0,     // This is how far pairing the copies off in order has got.
 }
 
@@ -26,11 +28,16 @@ spec fn is_rising(positions: [Size], count: Int) -> Bool {
   }
 }
 
-// Both lists have the same positions, each in the order that it's named for.
+// Both lists have the same positions, each in the order that it's named for, and `crowd` has
+// their times.
 spec fn Repeats.is_sorted(self, copies: [RelayCopy]) -> Bool {
   is_rising(@by_position, copies.size)
     and (every at in @by_position { @by_time.has(at) })
     and (every at in @by_time { at < copies.size })
+    and (if @crowd is some(crowd) {
+      crowd.times.size == @by_position.size
+        and every i, at in @by_position { crowd.times[i] == copies[at].time }
+    })
     and every j in 0..@by_time.size {
       every i in 0..j { copies[@by_time[i]].time <= copies[@by_time[j]].time }
     }
@@ -50,7 +57,7 @@ spec fn is_complete(bodies: Map<Str, Repeats>, joining: Joining) -> Bool {
     and every _, repeats in bodies { repeats.is_sorted(joining.copies) }
 }
 
-fn unmatched_by_body(joining: Joining) -> Map<Str, Repeats> {
+fn unmatched_by_body(joining: Joining, limit: Limit) -> Map<Str, Repeats> {
   claim is_complete(result, joining)
 
   var bodies = Map<Str, Repeats>()
@@ -64,9 +71,37 @@ fn unmatched_by_body(joining: Joining) -> Map<Str, Repeats> {
 
   for _, edit repeats in bodies {
     repeats.by_time = repeats.by_position.sorted_by(position => joining.copies[position].time)
+    if repeats.is_crowded(joining, limit) {
+      repeats.crowd = TimeIndex.new(repeats.by_position.map(at => joining.copies[at].time))
+    }
   }
 
   bodies
+}
+
+// The times that are within the window of all of the record's copies.
+fn window_of(joining: Joining, id: Size) -> Span {
+  record = joining.grouping.records[id]
+  window = joining.grouping.window
+  Span { earliest: record.latest - window, latest: record.earliest + window }
+}
+
+// Returns the index in `by_position` of the first copy at or after this position.
+fn Repeats.index_of(self, position: Int) -> Size {
+  @by_position.partition_point(at => at < position)
+}
+
+// Returns the start and end of the part of `by_position` where the record would cross no match.
+fn Repeats.uncrossed(self, joining: Joining, id: Size) -> (Size, Size) {
+  claim result.0 <= result.1 <= @by_position.size
+  claim if is_rising(@by_position, joining.copies.size) {
+    every i, at in @by_position {
+      if joining.allows(id, at) { result.0 <= i < result.1 }
+    }
+  }
+
+  start = @index_of(joining.floors[id])
+  (start, max(start, @index_of(joining.ceilings[id] + 1)))
 }
 
 // Returns a run of positions that includes every copy that the record could take.
@@ -77,15 +112,12 @@ fn Repeats.shortlist(self, joining: Joining, id: Size) -> [Size] {
     }
   }
 
-  record = joining.grouping.records[id]
-  window = joining.grouping.window
-  from_floor = @by_position[@by_position.partition_point(at => at < joining.floors[id])..]
-  in_order = from_floor[..from_floor.partition_point(at => at <= joining.ceilings[id])]
+  (start, end) = @uncrossed(joining, id)
+  in_order = @by_position[start..end]
 
-  too_early = @by_time.partition_point(at => joining.copies[at].time < record.latest - window)
-  recent = @by_time[too_early..]
-  in_time =
-    recent[..recent.partition_point(at => joining.copies[at].time <= record.earliest + window)]
+  span = window_of(joining, id)
+  recent = @by_time[@by_time.partition_point(at => joining.copies[at].time < span.earliest)..]
+  in_time = recent[..recent.partition_point(at => joining.copies[at].time <= span.latest)]
 
   if in_order.size < in_time.size { in_order } else { in_time }
 }
@@ -100,36 +132,39 @@ fn Repeats.is_crowded(self, joining: Joining, limit: Limit) -> Bool {
   false
 }
 
-// Returns the first `reach` positions that the record could take from `center` on, and then the
+// Returns the first `reach` positions that the record could take from `position` on, and then the
 // last ones before it, up to twice that many in all.
-fn allowed_around(
-  joining: Joining,
-  id: Size,
-  positions: [Size],
-  center: Int,
-  reach: Int,
-) -> List<Size> {
-  claim if reach > 0 and result.is_empty() {
-    every at in positions { not joining.allows(id, at) }
+fn Repeats.around(self, joining: Joining, id: Size, position: Int, reach: Int) -> List<Size> {
+  claim if reach > 0 and result.is_empty() and @is_sorted(joining.copies) {
+    every at in @by_position { not joining.allows(id, at) }
   }
 
-  var allowed = List<Size>()
-  for at in positions[center..] {
-    if allowed.size == reach { break }
-    if joining.allows(id, at) { allowed.push(at) }
+  crowd = @crowd else panic("only a crowded body has too many copies to weigh them all")
+  span = window_of(joining, id)
+  (start, end) = @uncrossed(joining, id)
+  center = @index_of(position).clamp(start, end)
+  var found = List<Size>(), next: Size = center, previous: Size = center
+  while found.size < reach and crowd.first_in(span, next, end) is some(index) {
+    found.push(@by_position[index])
+    next = index + 1
   }
 
-  for at in reverse positions[..center] {
-    if allowed.size == 2 * reach { break }
-    if joining.allows(id, at) { allowed.push(at) }
+  while found.size < 2 * reach and crowd.last_in(span, start, previous) is some(index) {
+    found.push(@by_position[index])
+    previous = index
   }
 
-  allowed
+  found
+}
+
+// Returns the position of the earliest copy at or after this time, or else of the latest.
+fn Repeats.closest_to(self, copies: [RelayCopy], time: RelayTime) -> Size {
+  @by_time[min(@by_time.partition_point(at => copies[at].time < time), @by_time.size - 1)]
 }
 
 // Returns the positions that the record should weigh, which are empty only if it can take none.
 fn Repeats.choices(edit self, joining: Joining, id: Size, limit: Limit) -> List<Size> {
-  claim @by_position == old @by_position and @by_time == old @by_time
+  claim @by_position == old @by_position and @by_time == old @by_time and @crowd == old @crowd
   claim if result.is_empty() and @is_sorted(joining.copies) {
     every at in @by_position { not joining.allows(id, at) }
   }
@@ -137,16 +172,15 @@ fn Repeats.choices(edit self, joining: Joining, id: Size, limit: Limit) -> List<
   shortlist = @shortlist(joining, id)
   if shortlist.size <= limit { return shortlist.filter(at => joining.allows(id, at)) }
 
-  // The copies that are closest in time suit a steady stream, and those that are next in turn suit
-  // a burst that a relay held up. If the clock stepped back, these searches are only guesses.
-  earliest = joining.grouping.records[id].earliest
-  closest = shortlist.partition_point(at => joining.copies[at].time < earliest)
-  in_turn = shortlist.partition_point(at => at < @next_in_turn)
-  var choices = allowed_around(joining, id, shortlist, in_turn, limit / 4)
-  first = choices.first() else return choices
-  next_in_turn = first + 1
-  choices.append(allowed_around(joining, id, shortlist, closest, limit / 4))
-  @next_in_turn = next_in_turn
+  // The copies around the closest in time suit a steady stream, and those that are next in turn
+  // suit a burst that a relay held up.
+  reach = limit / 4
+  var choices = @around(joining, id, @next_in_turn, reach)
+  if choices.first() is some(first) { @next_in_turn = first + 1 }
+  if choices.size < reach { return choices }  // There are no others.
+
+  closest = @closest_to(joining.copies, joining.grouping.records[id].earliest)
+  choices.append(@around(joining, id, closest, reach))
   choices
 }
 
@@ -192,12 +226,12 @@ fn add_with_limit(take grouping: Grouping, take copies: List<RelayCopy>, limit: 
   var joining = Joining.new(grouping, copies)
 
   // Crowded bodies sit out the first round. Its matches then narrow their choices.
-  var uncrowded = unmatched_by_body(joining)
-  uncrowded.retain((_, repeats) => not repeats.is_crowded(joining, limit))
+  var uncrowded = unmatched_by_body(joining, limit)
+  uncrowded.retain((_, repeats) => repeats.crowd is none)
   if propose(joining, order, uncrowded, limit) is some(chain) { _ = joining.accept(chain) }
 
   // A chain can also pass over a lawful match, since `order` ranks records that no archive does.
-  while propose(joining, order, unmatched_by_body(joining), limit) is some(chain) {
+  while propose(joining, order, unmatched_by_body(joining, limit), limit) is some(chain) {
     if not joining.accept(chain) { panic("a chain has at least one match that's allowed") }
   }
 

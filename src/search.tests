@@ -108,7 +108,7 @@ test "a body is crowded if it comes more than the limit of times within twice th
     ("a@50 a@60 a@0 a@51 a@52 a@53", true),
   )
   joining = Joining.new(Grouping.new(5), copies_of(words))
-  expect unmatched_by_body(joining).any((_, repeats) => repeats.is_crowded(joining, 4)) == expected
+  expect unmatched_by_body(joining, 4).any((_, repeats) => repeats.crowd is not none) == expected
 }
 
 test "crowded archives keep the rules too" (drawn: List<Drawn>, window: Digit) {
