@@ -39,3 +39,9 @@ for near in 0 120000 'i % 2 * 120000' 'i % 50000 == 25000 ? 60000 : i % 2 * 1200
   cat in_window marker near > b
   expect_records $records "times of $near after an event"
 done
+
+# The first archive is two runs that are each newest first, and the second is steady.
+copies $((2 * count)) stuck "$count - i % $count" > a
+copies $count stuck '2 * i' > b
+timeout 25 "$PROGRAM" --window $((count / 2))ms a b > out || { echo "newest first: exit code $?"; exit 1; }
+[ "$(grep -o '"relay":' out | wc -l)" -eq $((3 * count)) ] || { echo "copies are missing"; exit 1; }
