@@ -222,6 +222,9 @@ fn add_with_limit(take grouping: Grouping, take copies: List<RelayCopy>, limit: 
   claim result.extends(old grouping, old copies)
   claim if splitting.has_no_split(old grouping) { splitting.has_no_split(result) }
 
+  // A round visits every copy so far, so their number mustn't grow with the archives' length.
+  tested claim propose.calls.size <= 12 + old grouping.archives.size
+
   order = timeline.by_sequence(grouping)
   var joining = Joining.new(grouping, copies)
 

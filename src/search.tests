@@ -133,3 +133,20 @@ test "a crowded body doesn't push out a rare one" {
   ]
   expect grouped_in_a_crowd(0, archives).records.count(record => record.body == "b") == 1
 }
+
+// How the times run in one part of an archive.
+table Stretch | start: Int | step: Int {
+  level       | 200        | 0
+  slow_rise   | 0          | 1
+  fast_rise   | 0          | 2
+  slow_fall   | 200        | -1
+  fast_fall   | 400        | -2
+}
+
+fn Stretch.words(self) -> Text { stuck(200, @start, @step) }
+
+// This tries the tested claim on the number of rounds.
+test "however a stuck sensor's times run, a few rounds finish the search" {
+  first = each(Stretch.all).words() + each(Stretch.all).words()
+  expect grouped_in_a_crowd(100, [first, each(Stretch.all).words()]).archives.size == 2
+}
