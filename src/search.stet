@@ -14,6 +14,10 @@ type Limit = Int where it >= 4
 // Few records can afford to weigh more copies each.
 fn limit_for(record_count: Size) -> Limit { max(32, 4_000_000 / max(record_count, 1)) }
 
+// If a crowded body's times run backward, all its records may weigh the same few copies, and a
+// round then matches only those. After this many rounds, such bodies are swept instead.
+const patient_rounds = 8
+
 // The positions of the unmatched copies that have one body.
 data Repeats {
   by_position: List<Size> = [],
@@ -218,6 +222,23 @@ fn propose(
   if has_choice { chains.best() } else { none }
 }
 
+// Returns a chain in which each record with a crowded body takes the next copy that it can. It may
+// be short, but no match of theirs could be added to it.
+fn sweep(joining: Joining, order: [Size], limit: Limit) -> List<Match> {
+  bodies = unmatched_by_body(joining, limit)
+  var chain = List<Match>(), next = 0
+  for id in order {
+    repeats = bodies.get(joining.grouping.records[id].body) else continue
+    if joining.places[id] is not none or repeats.crowd is none { continue }
+    if repeats.around(joining, id, next, 1).first() is some(position) and position >= next {
+      chain.push(Match { id, position })
+      next = position + 1
+    }
+  }
+
+  chain
+}
+
 fn add_with_limit(take grouping: Grouping, take copies: List<RelayCopy>, limit: Limit) -> Grouping {
   claim result.extends(old grouping, old copies)
   claim if splitting.has_no_split(old grouping) { splitting.has_no_split(result) }
@@ -234,8 +255,11 @@ fn add_with_limit(take grouping: Grouping, take copies: List<RelayCopy>, limit: 
   if propose(joining, order, uncrowded, limit) is some(chain) { _ = joining.accept(chain) }
 
   // A chain can also pass over a lawful match, since `order` ranks records that no archive does.
+  var rounds = 0
   while propose(joining, order, unmatched_by_body(joining, limit), limit) is some(chain) {
     if not joining.accept(chain) { panic("a chain has at least one match that's allowed") }
+    rounds += 1
+    if rounds >= patient_rounds { _ = joining.accept(sweep(joining, order, limit)) }
   }
 
   spec exhausted = joining

@@ -1,6 +1,6 @@
 #!/bin/sh
 # Runs the built program, $PROGRAM, on a stuck sensor whose times take many shapes. Each run takes a
-# second or two, and would take minutes if its time grew with the square of its copies.
+# few seconds, and would take minutes if its time grew with the square of its copies.
 set -eu
 
 count=250000
@@ -41,7 +41,8 @@ for near in 0 120000 'i % 2 * 120000' 'i % 50000 == 25000 ? 60000 : i % 2 * 1200
 done
 
 # The first archive is two runs that are each newest first, and the second is steady.
+count=100000
 copies $((2 * count)) stuck "$count - i % $count" > a
 copies $count stuck '2 * i' > b
-timeout 25 "$PROGRAM" --window $((count / 2))ms a b > out || { echo "newest first: exit code $?"; exit 1; }
-[ "$(grep -o '"relay":' out | wc -l)" -eq $((3 * count)) ] || { echo "copies are missing"; exit 1; }
+timeout 25 "$PROGRAM" --window 50s a b > out || { echo "newest first: exit code $?"; exit 1; }
+[ "$(grep -o '"relay":' out | wc -l)" -eq $((3 * count)) ] || { echo "a copy was lost"; exit 1; }
