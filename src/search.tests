@@ -150,3 +150,7 @@ test "however a stuck sensor's times run, a few rounds finish the search" {
   first = each(Stretch.all).words() + each(Stretch.all).words()
   expect grouped_in_a_crowd(100, [first, each(Stretch.all).words()]).archives.size == 2
 }
+
+test "a relay that's a whole window behind a stuck sensor is matched in full" {
+  expect grouped_in_a_crowd(20, [stuck(100, 0, 1), stuck(100, 20, 1)]).records.size == 100
+}
