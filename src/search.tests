@@ -1,3 +1,4 @@
+import random
 import ./grouping { Window }
 import ./rulebook
 import ./samples { Digit, Drawn, copies_of, deal, sightings }
@@ -153,4 +154,30 @@ test "however a stuck sensor's times run, a few rounds finish the search" {
 
 test "a relay that's a whole window behind a stuck sensor is matched in full" {
   expect grouped_in_a_crowd(20, [stuck(100, 0, 1), stuck(100, 20, 1)]).records.size == 100
+}
+
+// Returns the bodies of a stream of events, which are sent one unit of time apart.
+fn stream(seed: u64, count: Size, body_count: Int) -> List<Int> {
+  var rng = random.new(seed)
+  List.filled_by(count, _ => rng.below(body_count))
+}
+
+// Returns the archive of a relay that carried these events.
+fn relayed(bodies: [Int], delay: Int, is_carried: fn(Size) -> Bool) -> Text {
+  var words = ""
+  for event, body in bodies {
+    if is_carried(event) { words.add("{body}@{event + delay} ") }
+  }
+
+  words
+}
+
+test "relays that carry every event in order give one record for each, however crowded" (
+  seed: u64,
+  delays: [Digit; 3],
+  variety: Digit,
+) {
+  bodies = stream(seed, 150, 1 + variety)
+  archives = delays.map(delay => relayed(bodies, 5 * delay, _ => true))
+  expect grouped_in_a_crowd(45, archives).records.size == 150
 }
