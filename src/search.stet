@@ -173,16 +173,20 @@ fn Repeats.choices(edit self, joining: Joining, id: Size, limit: Limit) -> List<
     every at in @by_position { not joining.allows(id, at) }
   }
 
-  shortlist = @shortlist(joining, id)
-  if shortlist.size <= limit { return shortlist.filter(at => joining.allows(id, at)) }
-
-  // The copies around the closest in time suit a steady stream, and those that are next in turn
-  // suit a burst that a relay held up.
+  // The turn moves on for each record of a crowded body, even one that can weigh all its choices.
   reach = limit / 4
-  var choices = @around(joining, id, @next_in_turn, reach)
+  var choices = if @crowd is none { [] } else { @around(joining, id, @next_in_turn, reach) }
   if choices.first() is some(first) { @next_in_turn = first + 1 }
+
+  shortlist = @shortlist(joining, id)
+  if @crowd is none or shortlist.size <= limit {
+    return shortlist.filter(at => joining.allows(id, at))
+  }
+
   if choices.size < reach { return choices }  // There are no others.
 
+  // The copies that are next in turn suit a burst that a relay held up, and those around the
+  // closest in time suit a steady stream.
   closest = @closest_to(joining.copies, joining.grouping.records[id].earliest)
   choices.append(@around(joining, id, closest, reach))
   choices
