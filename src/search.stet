@@ -243,28 +243,35 @@ fn sweep(joining: Joining, order: [Size], limit: Limit) -> List<Match> {
   chain
 }
 
-fn add_with_limit(take grouping: Grouping, take copies: List<RelayCopy>, limit: Limit) -> Grouping {
-  claim result.extends(old grouping, old copies)
-  claim if splitting.has_no_split(old grouping) { splitting.has_no_split(result) }
+// Makes matches until none is left to make. Returns the number of rounds, each of which visits the
+// whole grouping.
+fn match_all(edit joining: Joining, limit: Limit) -> Int {
+  claim identical(joining.grouping, old joining.grouping) and joining.copies == old joining.copies
+  claim splitting.is_exhausted(joining)
 
-  // A round visits every copy so far, so their number mustn't grow with the archives' length.
-  tested claim propose.calls.size <= 12 + old grouping.archives.size
-
-  order = timeline.by_sequence(grouping)
-  var joining = Joining.new(grouping, copies)
+  order = timeline.by_sequence(joining.grouping)
 
   // Crowded bodies sit out the first round. Its matches then narrow their choices.
-  var uncrowded = unmatched_by_body(joining, limit)
+  var uncrowded = unmatched_by_body(joining, limit), rounds = 1
   uncrowded.retain((_, repeats) => repeats.crowd is none)
   if propose(joining, order, uncrowded, limit) is some(chain) { _ = joining.accept(chain) }
 
   // A chain can also pass over a lawful match, since `order` ranks records that no archive does.
-  var rounds = 0
   while propose(joining, order, unmatched_by_body(joining, limit), limit) is some(chain) {
     if not joining.accept(chain) { panic("a chain has at least one match that's allowed") }
-    rounds += 1
     if rounds >= patient_rounds { _ = joining.accept(sweep(joining, order, limit)) }
+    rounds += 1
   }
+
+  rounds
+}
+
+fn add_with_limit(take grouping: Grouping, take copies: List<RelayCopy>, limit: Limit) -> Grouping {
+  claim result.extends(old grouping, old copies)
+  claim if splitting.has_no_split(old grouping) { splitting.has_no_split(result) }
+
+  var joining = Joining.new(grouping, copies)
+  _ = match_all(edit joining, limit)
 
   spec exhausted = joining
   joined = joining.finish()

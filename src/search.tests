@@ -146,10 +146,10 @@ table Stretch | start: Int | step: Int {
 
 fn Stretch.words(self) -> Text { stuck(200, @start, @step) }
 
-// This tries the tested claim on the number of rounds.
 test "however a stuck sensor's times run, a few rounds finish the search" {
   first = each(Stretch.all).words() + each(Stretch.all).words()
-  expect grouped_in_a_crowd(100, [first, each(Stretch.all).words()]).archives.size == 2
+  var joining = Joining.new(grouped(100, [first]), copies_of(each(Stretch.all).words()))
+  expect match_all(edit joining, 4) <= 10
 }
 
 test "a relay that's a whole window behind a stuck sensor is matched in full" {
