@@ -181,3 +181,9 @@ test "relays that carry every event in order give one record for each, however c
   archives = delays.map(delay => relayed(bodies, 5 * delay, _ => true))
   expect grouped_in_a_crowd(45, archives).records.size == 150
 }
+
+test "a relay that started late is matched in full, though every body is crowded" {
+  bodies = stream(1, 400, 3)
+  archives = [relayed(bodies, 0, _ => true), relayed(bodies, 40, event => event >= 150)]
+  expect grouped_in_a_crowd(60, archives).records.size == 400
+}
