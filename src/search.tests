@@ -187,3 +187,33 @@ test "a relay that started late is matched in full, though every body is crowded
   archives = [relayed(bodies, 0, _ => true), relayed(bodies, 40, event => event >= 150)]
   expect grouped_in_a_crowd(60, archives).records.size == 400
 }
+
+// The true events keep every rule, so there's no need for more records than there are events.
+fn expect_no_extra_record(bodies: [Int], first: [Bool], second: [Bool]) {
+  (first_delay, second_delay) = each((0, 40), (55, 0))
+  grouping = grouped_in_a_crowd(60, [
+    relayed(bodies, first_delay, event => first[event]),
+    relayed(bodies, second_delay, event => second[event]),
+  ])
+  is_carried = List.filled_by(bodies.size, event => first[event] or second[event])
+  expect grouping.records.size <= is_carried.count(carried => carried)
+}
+
+// Returns which of 240 events a relay carried, for each way to be up or down in each quarter.
+fn any_outages() -> List<Bool> {
+  is_up = [each(true, false), each(true, false), each(true, false), each(true, false)]
+  List.filled_by(240, event => is_up[event / 60])
+}
+
+test "whenever two relays are up or down, crowded bodies make no extra records" {
+  expect_no_extra_record(stream(1, 240, 3), any_outages(), any_outages())
+}
+
+test "nor do they if each relay loses a copy now and then" {
+  (first_gap, second_gap) = (each(70, 110), each(90, 130))
+  expect_no_extra_record(
+    stream(each(1, 2, 3), 1000, each(2, 5)),
+    List.filled_by(1000, event => event % first_gap != 30),
+    List.filled_by(1000, event => event % second_gap != 65),
+  )
+}
