@@ -1,0 +1,31 @@
+import ./grouping { Grouping }
+import ./samples { copies_of }
+import ./timeline
+
+// Each letter is the body of a copy. All of an archive's copies have one time, and the window is 5.
+fn likely_for(first: Str, second: Str, second_time: Int = 0) -> Map<Size, Size> {
+  archive = first.char_list().map(body => "{body}@0").join(" ")
+  grouping = Joining.new(Grouping.new(5), copies_of(archive)).finish()
+  copies = copies_of(second.char_list().map(body => "{body}@{second_time}").join(" "))
+  likely_positions(Joining.new(grouping, copies), timeline.by_sequence(grouping))
+}
+
+const landmark = "abaabbabbbaaababaaaabbbb"
+
+test "records on both sides of a landmark are lined up by it" {
+  likely = likely_for("aa{landmark}a", "bbb{landmark}bb")
+  expect likely == Map.of_pairs(List<(Size, Size)>.filled_by(27, id => (id, id + 1)))
+}
+
+test "a later landmark takes over after a lost copy" {
+  other = landmark.replace("a", "c")
+  likely = likely_for("{landmark}a{other}", "{landmark}{other}")
+  expect likely.get(23) == 23 and likely.get(25) == 24 and likely.get(48) == 47
+}
+
+test "a run that's too short, comes twice or is outside the window is no landmark" {
+  expect likely_for(landmark[1..], landmark[1..]).is_empty()
+  expect likely_for(landmark, landmark.repeat(2)).is_empty()
+  expect likely_for(landmark, landmark, second_time: 6).is_empty()
+  expect likely_for(each("", landmark), "").is_empty()
+}
