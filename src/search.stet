@@ -3,6 +3,7 @@
 import ./archive { RelayCopy, RelayTime }
 import ./chains { Candidate, Chains }
 import ./grouping { Grouping, Joining, Match }
+import ./landmarks
 import ./splitting
 import ./time_index { Span, TimeIndex }
 import ./timeline
@@ -167,7 +168,13 @@ fn Repeats.closest_to(self, copies: [RelayCopy], time: RelayTime) -> Size {
 }
 
 // Returns the positions that the record should weigh, which are empty only if it can take none.
-fn Repeats.choices(edit self, joining: Joining, id: Size, limit: Limit) -> List<Size> {
+fn Repeats.choices(
+  edit self,
+  joining: Joining,
+  id: Size,
+  likely: Size?,
+  limit: Limit,
+) -> List<Size> {
   claim @by_position == old @by_position and @by_time == old @by_time and @crowd == old @crowd
   claim if result.is_empty() and @is_sorted(joining.copies) {
     every at in @by_position { not joining.allows(id, at) }
@@ -186,9 +193,10 @@ fn Repeats.choices(edit self, joining: Joining, id: Size, limit: Limit) -> List<
   if choices.size < reach { return choices }  // There are no others.
 
   // The copies that are next in turn suit a burst that a relay held up, and those around the
-  // closest in time suit a steady stream.
+  // closest in time suit a steady stream. The likely ones suit a slow relay that missed some.
   closest = @closest_to(joining.copies, joining.grouping.records[id].earliest)
   choices.append(@around(joining, id, closest, reach))
+  if likely is some(position) { choices.append(@around(joining, id, position, reach)) }
   choices
 }
 
@@ -203,6 +211,7 @@ fn propose(
   joining: Joining,
   order: [Size],
   take bodies: Map<Str, Repeats>,
+  likely: Map<Size, Size>,
   limit: Limit,
 ) -> List<Match>? {
   spec is_thorough = is_complete(old bodies, joining)
@@ -218,7 +227,7 @@ fn propose(
 
     if joining.places[id] is not none { continue }
     edit repeats = bodies.get(joining.grouping.records[id].body) else continue
-    choices = repeats.choices(joining, id, limit)
+    choices = repeats.choices(joining, id, likely.get(id), limit)
     if not choices.is_empty() { has_choice = true }
     chains.extend(id, choices.map(at => candidate(joining, id, at)))
   }
@@ -253,11 +262,14 @@ fn match_all(edit joining: Joining, limit: Limit) -> Int {
 
   // Crowded bodies sit out the first round. Its matches then narrow their choices.
   var uncrowded = unmatched_by_body(joining, limit), rounds = 1
+  has_crowd = uncrowded.any((_, repeats) => repeats.crowd is not none)
   uncrowded.retain((_, repeats) => repeats.crowd is none)
-  if propose(joining, order, uncrowded, limit) is some(chain) { _ = joining.accept(chain) }
+  if propose(joining, order, uncrowded, Map(), limit) is some(chain) { _ = joining.accept(chain) }
+
+  likely = if has_crowd { landmarks.likely_positions(joining, order) } else { Map<Size, Size>() }
 
   // A chain can also pass over a lawful match, since `order` ranks records that no archive does.
-  while propose(joining, order, unmatched_by_body(joining, limit), limit) is some(chain) {
+  while propose(joining, order, unmatched_by_body(joining, limit), likely, limit) is some(chain) {
     if not joining.accept(chain) { panic("a chain has at least one match that's allowed") }
     if rounds >= patient_rounds { _ = joining.accept(sweep(joining, order, limit)) }
     rounds += 1

@@ -81,10 +81,10 @@ test "two archives get the most matches, with the least delay" (drawn: List<Draw
     == best_score(copies_of(archives[0]), copies_of(archives[1]), window)
 }
 
-// Groups the archives with the smallest limit, so that even short ones are crowded.
-fn grouped_in_a_crowd(window: Window, archives: [Text]) -> Grouping {
+// Groups the archives with a small limit, so that even short ones are crowded.
+fn grouped_in_a_crowd(window: Window, archives: [Text], limit: Limit = 4) -> Grouping {
   var grouping = Grouping.new(window)
-  for words in archives { grouping = add_with_limit(grouping, copies_of(words), 4) }
+  for words in archives { grouping = add_with_limit(grouping, copies_of(words), limit) }
   grouping
 }
 
@@ -189,12 +189,14 @@ test "a relay that started late is matched in full, though every body is crowded
 }
 
 // The true events keep every rule, so there's no need for more records than there are events.
-fn expect_no_extra_record(bodies: [Int], first: [Bool], second: [Bool]) {
-  (first_delay, second_delay) = each((0, 40), (55, 0))
-  grouping = grouped_in_a_crowd(60, [
+// The window and the delays grow with the limit, so that the bodies are always crowded.
+fn expect_no_extra_record(bodies: [Int], first: [Bool], second: [Bool], limit: Limit) {
+  (first_delay, second_delay) = each((0, 10 * limit), (14 * limit - 1, 0))
+  archives = [
     relayed(bodies, first_delay, event => first[event]),
     relayed(bodies, second_delay, event => second[event]),
-  ])
+  ]
+  grouping = grouped_in_a_crowd(15 * limit, archives, limit)
   is_carried = List.filled_by(bodies.size, event => first[event] or second[event])
   expect grouping.records.size <= is_carried.count(carried => carried)
 }
@@ -206,7 +208,7 @@ fn any_outages() -> List<Bool> {
 }
 
 test "whenever two relays are up or down, crowded bodies make no extra records" {
-  expect_no_extra_record(stream(1, 240, 3), any_outages(), any_outages())
+  expect_no_extra_record(stream(1, 240, 3), any_outages(), any_outages(), 4)
 }
 
 test "nor do they if each relay loses a copy now and then" {
@@ -215,5 +217,6 @@ test "nor do they if each relay loses a copy now and then" {
     stream(each(1, 2, 3), 1000, each(2, 5)),
     List.filled_by(1000, event => event % first_gap != 30),
     List.filled_by(1000, event => event % second_gap != 65),
+    32,  // The least that the command uses. A smaller one can't reach past two losses in a row.
   )
 }
