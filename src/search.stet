@@ -62,6 +62,18 @@ spec fn is_complete(bodies: Map<Str, Repeats>, joining: Joining) -> Bool {
     and every _, repeats in bodies { repeats.is_sorted(joining.copies) }
 }
 
+// Works out the other fields from `by_position`.
+fn Repeats.sort(edit self, joining: Joining, limit: Limit) {
+  claim @by_position == old @by_position
+  claim if is_rising(@by_position, joining.copies.size) { @is_sorted(joining.copies) }
+
+  @by_time = @by_position.sorted_by(at => joining.copies[at].time)
+  @crowd = none
+  if @is_crowded(joining, limit) {
+    @crowd = TimeIndex.new(@by_position.map(at => joining.copies[at].time))
+  }
+}
+
 fn unmatched_by_body(joining: Joining, limit: Limit) -> Map<Str, Repeats> {
   claim is_complete(result, joining)
 
@@ -74,13 +86,7 @@ fn unmatched_by_body(joining: Joining, limit: Limit) -> Map<Str, Repeats> {
     bodies.get_or_insert(joining.copies[position].body, Repeats {}).by_position.push(position)
   }
 
-  for _, edit repeats in bodies {
-    repeats.by_time = repeats.by_position.sorted_by(position => joining.copies[position].time)
-    if repeats.is_crowded(joining, limit) {
-      repeats.crowd = TimeIndex.new(repeats.by_position.map(at => joining.copies[at].time))
-    }
-  }
-
+  for _, edit repeats in bodies { repeats.sort(joining, limit) }
   bodies
 }
 
@@ -150,15 +156,21 @@ fn Repeats.around(self, joining: Joining, id: Size, position: Int, reach: Int) -
   center = @index_of(position).clamp(start, end)
   var found = List<Size>(), next: Size = center, previous: Size = center
   while found.size < reach and crowd.first_in(span, next, end) is some(index) {
+    invariant found.size > 0 or next == center
+
     found.push(@by_position[index])
     next = index + 1
   }
 
   while found.size < 2 * reach and crowd.last_in(span, start, previous) is some(index) {
+    invariant found.size > 0 or previous == center
+    invariant found.size > 0 or reach <= 0 or crowd.misses(span, center, end)
+
     found.push(@by_position[index])
     previous = index
   }
 
+  prove if reach > 0 and found.is_empty() { crowd.misses(span, start, end) }
   found
 }
 
