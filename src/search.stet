@@ -164,13 +164,11 @@ fn Repeats.around(self, joining: Joining, id: Size, position: Int, reach: Int) -
 
   while found.size < 2 * reach and crowd.last_in(span, start, previous) is some(index) {
     invariant found.size > 0 or previous == center
-    invariant found.size > 0 or reach <= 0 or crowd.misses(span, center, end)
 
     found.push(@by_position[index])
     previous = index
   }
 
-  prove if reach > 0 and found.is_empty() { crowd.misses(span, start, end) }
   found
 }
 

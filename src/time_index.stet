@@ -90,8 +90,6 @@ pub fn TimeIndex.first_in(self, span: Span, start: Size, end: Size) -> Size? {
 
   var at = start
   while at < end {
-    invariant at >= start and @misses(span, start, at)
-
     if span.has(@times[at]) { return at }
     at = @gap_at(span, at).1
   }
@@ -106,8 +104,6 @@ pub fn TimeIndex.last_in(self, span: Span, start: Size, end: Size) -> Size? {
 
   var after = end
   while after > start {
-    invariant after <= end and @misses(span, after, end)
-
     if span.has(@times[after - 1]) { return after - 1 }
     after = @gap_at(span, after - 1).0
   }

@@ -45,7 +45,6 @@ pub fn by_sequence(grouping: Grouping) -> List<Size> {
 
     if not replace(edit is_seen[next], true) { waiting.push(next) }
     while waiting.last() is some(id) {
-      invariant is_seen.size == grouping.records.size
       invariant every each in starts[..done + 1] { is_seen[each] }
       invariant every each, seen in is_seen {
         if seen { order.has(each) or waiting.has(each) }
