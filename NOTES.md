@@ -10,6 +10,19 @@
   from the event's earliest relay time.
 - **Which copies match when the rules allow several choices?** As many as can, and then the closest
   in time. If a body repeats within the window, that may not be what really happened.
+- **Should one match of a rare body outrank many of a crowded one?** It does now, so that a stuck
+  sensor can't hide a rare event. But a rare body that's matched with the wrong copy then splits
+  every crowded event in between. In a trial with three heartbeat bodies, one rare one and 2% of
+  copies lost, there were 26% more records than events. The alternative is to weigh them together,
+  and sometimes leave the rare event unmatched.
+- **May one late copy split many events, with three or more archives?** It can now, since a match
+  is never undone. If that copy is matched, those that overtook it can't be: 999 of them, in an
+  input built to show it. The alternative is a slower search that revisits its matches.
+- **Is a last line with no ending a copy?** It is now, so an archive that was cut off within a body
+  gives an unmatched copy and no error. The alternative is to refuse such an archive.
+- **May there be more than 16 pipes?** The 17th isn't opened until an earlier one ends, so one
+  writer that holds them all open, such as `tee`, waits forever. The alternative is no limit for
+  pipes.
 
 ## Rules that must always hold
 1. Every copy is in exactly one output record.
@@ -30,19 +43,23 @@
 - An archive's order is that of its lines. Its times may tie or go backward.
 - Bodies are compared byte for byte, including their spaces. An empty body is a bad line.
 - Blank lines, a byte-order mark and the CR of a CR LF are ignored. The last line needs no ending.
-- Times count to the nanosecond, and are printed as the archive spells them.
+- Times count to the nanosecond, and are printed as the archive spells them. Further digits are
+  ignored, and a leap second counts as the second after it.
 - Archives are matched one at a time, in the order of their names, and a match is never undone. So
   with three or more, the result may not have the fewest records possible, and renaming an archive
   can change a close call.
 - A body is *crowded* in an archive if it comes more than a limit of times within twice the window.
   The limit is 4,000,000 divided by the number of records so far, and at least 32. Crowded bodies
-  are matched after the others, and each record weighs only the copies that are closest in time or
-  next in turn. The seven rules still hold, but more copies may be left unmatched, mostly when a
-  relay's delay spans many repeats.
+  are matched after the others. Each record weighs only the copies that are next in turn, around the
+  closest in time, or lined up by a run of 24 bodies that the archive has just once. If eight rounds
+  don't finish that, each record takes the next copy that it can. The seven rules still hold, but
+  many more copies may be left unmatched if a relay's clock runs backward, or if its delay spans
+  many repeats and it loses a fifth of its copies.
 - Records with the same earliest time are in the order of their first archive's name, and then its
   lines. A record's copies are in order of delay, and then of name.
 - `delay_ms` is a 64-bit float, so a delay of months may be rounded. The order uses the exact one.
 - Naming one file twice, by any path or link, is a wrong command line.
 - Every archive that can't be read or parsed is reported, with its first bad line. If both kinds of
   failure occur, the exit code is 2.
+- In a relay's name, a byte that isn't UTF-8 is printed as a private-use character.
 - Up to 16 archives are read at once.

@@ -23,10 +23,13 @@ copy. Choose the narrowest window that covers your relays, since a wide one lets
 be matched with the wrong copy.
 
 The exit code is 1 for a bad line, 2 for a wrong command line or an archive that can't be read, and
-3 if output was lost. After 1 or 2, no records are printed.
+3 if output was lost, or 141 if that's because its reader closed the pipe. After 1 or 2, no records
+are printed.
 
 Every copy is held in memory. On four cores, two million copies in 8 archives take about 3 s and
 500 MB. The time grows with copies times archives, so a million in 200 archives take about 15 s.
+Bodies that repeat often within the window cost more: two million in 2 archives take about 9 s and
+1.2 GB.
 
 ## What's proved
 For archives of any size, in a run that doesn't panic or run out of memory:
@@ -58,14 +61,17 @@ The command panics, before it prints a record, if one of these fails:
 ## What's only tested
 - That an archive reaches the matcher unchanged, and is printed under its own name.
 - Which matches are chosen. For two archives without a crowded body (see NOTES.md), no other choice
-  has more matches, or as many with less delay.
+  has more matches, or as many with less delay. With crowded bodies, relays that carry every event
+  in order give one record for each, and two relays with outages or a few lost copies give no more
+  records than events. NOTES.md says where the choice can be poor.
 - That archives are taken in order of name, and that records with the same earliest time are in the
   order of their first archive and line.
 - That the readers' speed and the order of the arguments don't change the output, and that a failed
   read fails the command. A simulation varies the order of tasks, fails the disk, and checks at
   every step that no matches cross.
-- That good archives are accepted, that a file which is named twice is refused, and the messages and
-  exit codes of failures.
+- That good archives are accepted, that a file which is named twice is refused, that every archive
+  which fails is reported, and the messages and exit codes of failures.
 - The JSON's names and spelling. The printed output is also checked against the rules above on
   generated archives, and at the window's last nanosecond.
-- That 16 archives are read at once, and that large ones finish.
+- That 16 archives are read at once, and that large ones finish, even with a stuck sensor whose
+  times run backward or miss the window.
