@@ -185,6 +185,47 @@ fn delays_of(arguments: Str) -> List<List<F64>> {
     .map(line => json.decode<PrintedRecord>(line).copies.map(each => each.delay_ms))
 }
 
+// Of 21 * `scale` events, three are alarms and the rest are heartbeats.
+fn heartbeat_body(event: Int, scale: Int) -> Str {
+  if [5 * scale, 10 * scale, 15 * scale].has(event) { "alarm" } else { "ok" }
+}
+
+fn stamp_at(ms: Int) -> Text {
+  "2027-01-07T08:00:{(ms / 1000).zero_pad(2)}.{(ms % 1000).zero_pad(3)}Z"
+}
+
+test "alarms that a relay lost don't split the heartbeats, crowded or not" with scenarios {
+  (scale, step_ms) = each((1, 100), (100, 1))
+  var first = "", second = "", events = List<(Text, List<Text>)>()
+  for event in 0..21 * scale {
+    body = heartbeat_body(event, scale)
+    var stamps = List<Text>()
+    if event != 5 * scale {
+      stamps.push(stamp_at(event * step_ms))
+      first.add("{stamp_at(event * step_ms)} {body}\n")
+    }
+
+    if event != 15 * scale {
+      stamps.push(stamp_at(event * step_ms + 250))
+      second.add("{stamp_at(event * step_ms + 250)} {body}\n")
+    }
+
+    events.push((body, stamps))
+  }
+
+  with_tool(() => {
+    write_file("north", first)
+    write_file("south", second)
+    result = run_command("--window 5s north south")
+    expect result.exit_code == 0 and result.stderr == ""
+
+    records = result.stdout.lines().map(line => json.decode<PrintedRecord>(line))
+    expect records.size == events.size
+    expect records.map(record => (record.body, record.copies.map(each => each.time)))
+      == events.sorted_by(((_, stamps)) => (stamps[0][..], -stamps.size))
+  })
+}
+
 // Checks that a printed record is true to the archives, which are named by their indexes.
 fn checked_record(line: Str, archives: [Text]) -> List<Sighting> {
   record = json.decode<PrintedRecord>(line)
