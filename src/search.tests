@@ -220,3 +220,19 @@ test "nor do they if each relay loses a copy now and then" {
     32,  // The least that the command uses. A smaller one can't reach past two losses in a row.
   )
 }
+
+// Which of two relays carried an alarm.
+type Fate = both | only_first | only_second
+
+test "whichever alarms two relays lose, they split none of the crowded events" {
+  var bodies = stream(1, 240, each(1, 3))
+  var first = List.filled(240, true), second = List.filled(240, true)
+  for event in [70, 95, 120, 150] {
+    fate = each(Fate.all)
+    bodies[event] = 99
+    first[event] = fate != :only_second
+    second[event] = fate != :only_first
+  }
+
+  expect_no_extra_record(bodies, first, second, 8)
+}
