@@ -1,6 +1,9 @@
 # Notes
 
 ## Open questions about the spec
+- **When is an alarm lone, with three or more archives?** The rule speaks of "either archive". For
+  now the records so far count as one archive, each at its earliest time, and the new archive is the
+  other. So a nearby copy of the body in any earlier archive ends an alarm's precedence.
 - **What does an archive look like?** The spec gives no format. For now it's one copy per line, an
   RFC 3339 relay time and then the body.
 - **Is a "source" an archive or a sensor?** It's taken to be an archive, as in the spec's sentence
@@ -10,11 +13,6 @@
   from the event's earliest relay time.
 - **Which copies match when the rules allow several choices?** As many as can, and then the closest
   in time. If a body repeats within the window, that may not be what really happened.
-- **Should one match of a rare body outrank many of a crowded one?** It does now, so that a stuck
-  sensor can't hide a rare event. But a rare body that's matched with the wrong copy then splits
-  every crowded event in between. In a trial with three heartbeat bodies, one rare one and 2% of
-  copies lost, there were 26% more records than events. The alternative is to weigh them together,
-  and sometimes leave the rare event unmatched.
 - **May one late copy split many events, with three or more archives?** It can now, since a match
   is never undone. If that copy is matched, those that overtook it can't be: 999 of them, in an
   input built to show it. The alternative is a slower search that revisits its matches.
@@ -49,12 +47,15 @@
   with three or more, the result may not have the fewest records possible, and renaming an archive
   can change a close call.
 - A body is *crowded* in an archive if it comes more than a limit of times within twice the window.
-  The limit is 4,000,000 divided by the number of records so far, and at least 32. Crowded bodies
-  are matched after the others. Each record weighs only the copies that are next in turn, around the
-  closest in time, or lined up by a run of 24 bodies that the archive has just once. If eight rounds
-  don't finish that, each record takes the next copy that it can. The seven rules still hold, but
-  many more copies may be left unmatched if a relay's clock runs backward, or if its delay spans
-  many repeats and it loses a fifth of its copies.
+  The limit is 4,000,000 divided by the number of records so far, and at least 32. Each record of a
+  crowded body weighs only the copies that are next in turn, around the closest in time, or lined up
+  by a run of 24 bodies that the archive has just once. If eight rounds don't finish that, each
+  record takes the next copy that it can. The seven rules still hold, but many more copies may be
+  left unmatched if a relay's clock runs backward, or if its delay spans many repeats and it loses a
+  fifth of its copies.
+- Being rare earns a body no precedence over a crowded one, with one exception. A *lone alarm* is
+  two copies that could match, where neither has another copy of its body within twice the window in
+  its own archive. It outranks any number of crowded matches, but not those of other bodies.
 - Records with the same earliest time are in the order of their first archive's name, and then its
   lines. A record's copies are in order of delay, and then of name.
 - `delay_ms` is a 64-bit float, so a delay of months may be rounded. The order uses the exact one.

@@ -22,6 +22,12 @@ and the body. A relay is named by its archive's path, and a delay counts from th
 copy. Choose the narrowest window that covers your relays, since a wide one lets a body that repeats
 be matched with the wrong copy.
 
+When matches would cross, the most matches win, and then the closest in time. The exception is a
+lone alarm, with no other copy of its body within twice the window in either archive. It outranks
+the bodies that repeat very often, so that a stuck sensor can't hide it. This can still guess wrong.
+If two relays each lose a different one of two nearby alarms, the two that are left look like one
+event, and the heartbeats between them are split.
+
 The exit code is 1 for a bad line, 2 for a wrong command line or an archive that can't be read, and
 3 if output was lost, or 141 if that's because its reader closed the pipe. After 1 or 2, no records
 are printed.

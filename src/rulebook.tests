@@ -1,4 +1,5 @@
 // The spec's rules in a slow and obvious form, which shares no logic with the program.
+import ./archive { RelayCopy }
 
 // A copy, and which archive it's in.
 pub data Sighting { archive: Int, line: Int, time: i128, body: Text }
@@ -44,4 +45,25 @@ pub fn is_in_order(records: [List<Sighting>]) -> Bool {
 
   keys.is_sorted()
     and records.all(record => record.map(each => (each.time, each.archive)).is_sorted())
+}
+
+fn count_near(copies: [RelayCopy], near: RelayCopy, distance: i128) -> Int {
+  copies.count(each => each.body == near.body and (each.time - near.time).abs() <= distance)
+}
+
+// Returns the positions of each two copies that could match, where neither archive has another
+// with that body within twice the window.
+pub fn lone_pairs(first: [RelayCopy], second: [RelayCopy], window: i128) -> List<(Size, Size)> {
+  var pairs = List<(Size, Size)>()
+  for i, a in first {
+    for j, b in second {
+      if count_near([b], a, window) == 1
+          and count_near(first, a, 2 * window) == 1
+          and count_near(second, b, 2 * window) == 1 {
+        pairs.push((i, j))
+      }
+    }
+  }
+
+  pairs
 }

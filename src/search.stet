@@ -4,6 +4,7 @@ import ./archive { RelayCopy, RelayTime }
 import ./chains { Candidate, Chains }
 import ./grouping { Grouping, Joining, Match }
 import ./landmarks
+import ./lone
 import ./splitting
 import ./time_index { Span, TimeIndex }
 import ./timeline
@@ -270,11 +271,14 @@ fn match_all(edit joining: Joining, limit: Limit) -> Int {
 
   order = timeline.by_sequence(joining.grouping)
 
-  // Crowded bodies sit out the first round. Its matches then narrow their choices.
+  // Crowded bodies sit out the first round. If there are any, it only matches lone alarms, since
+  // one wrong match of a rare body would split every crowded event between its two copies.
   var uncrowded = unmatched_by_body(joining, limit), rounds = 1
   has_crowd = uncrowded.any((_, repeats) => repeats.crowd is not none)
   uncrowded.retain((_, repeats) => repeats.crowd is none)
-  if propose(joining, order, uncrowded, Map(), limit) is some(chain) { _ = joining.accept(chain) }
+  rare = propose(joining, order, uncrowded, Map(), limit) else []
+  alarms = if has_crowd { lone.partners(joining) } else { Map<Size, Size>() }
+  _ = joining.accept(rare.filter(each => not has_crowd or alarms.get(each.id) == each.position))
 
   likely = if has_crowd { landmarks.likely_positions(joining, order) } else { Map<Size, Size>() }
 

@@ -135,6 +135,18 @@ test "a crowded body doesn't push out a rare one" {
   expect grouped_in_a_crowd(0, archives).records.count(record => record.body == "b") == 1
 }
 
+test "a rare body that repeats within twice the window has no such precedence" {
+  (other, expected) = each(("b@10", 3), ("b@11", 2))
+  archives: List<Text> = [stuck(50, 0, 0) + "b@0 " + other, "b@0 " + stuck(50, 0, 0)]
+  grouping = grouped_in_a_crowd(5, each(archives, archives.reversed()))
+  expect grouping.records.count(record => record.body == "b") == expected
+}
+
+test "a lone alarm doesn't outrank other rare bodies, even if there's a crowd elsewhere" {
+  archives: List<Text> = ["x@0 b@0 b@0 " + stuck(9, 0, 0), "b@0 b@0 x@0 " + stuck(9, 0, 0)]
+  expect grouped_in_a_crowd(5, archives).records.size == 2 + 2 + 9
+}
+
 // How the times run in one part of an archive.
 table Stretch | start: Int | step: Int {
   level       | 200        | 0
