@@ -49,10 +49,10 @@
 - A body is *crowded* in an archive if it comes more than a limit of times within twice the window.
   The limit is 4,000,000 divided by the number of records so far, and at least 32. Each record of a
   crowded body weighs only the copies that are next in turn, around the closest in time, or lined up
-  by a run of 24 bodies that the archive has just once. If eight rounds don't finish that, each
-  record takes the next copy that it can. The seven rules still hold, but many more copies may be
-  left unmatched if a relay's clock runs backward, or if its delay spans many repeats and it loses a
-  fifth of its copies.
+  by a run of 24 bodies that the archive has just once, or by the best matches of the uncrowded
+  bodies. If eight rounds don't finish that, each record takes the next copy that it can. The seven
+  rules still hold, but many more copies may be left unmatched if a relay's clock runs backward, or
+  if its delay spans many repeats and it loses a fifth of its copies.
 - Being rare earns a body no precedence over a crowded one, with one exception. A *lone alarm* is
   two copies that could match, where neither has another copy of its body within twice the window in
   its own archive. It outranks any number of crowded matches, but not those of other bodies.

@@ -7,7 +7,7 @@ fn likely_for(first: Str, second: Str, second_time: Int = 0) -> Map<Size, Size> 
   archive = first.char_list().map(body => "{body}@0").join(" ")
   grouping = Joining.new(Grouping.new(5), copies_of(archive)).finish()
   copies = copies_of(second.char_list().map(body => "{body}@{second_time}").join(" "))
-  likely_positions(Joining.new(grouping, copies), timeline.by_sequence(grouping))
+  by_runs(Joining.new(grouping, copies), timeline.by_sequence(grouping))
 }
 
 const landmark = "abaabbabbbaaababaaaabbbb"
@@ -28,4 +28,13 @@ test "a run that's too short, comes twice or is outside the window is no landmar
   expect likely_for(landmark, landmark.repeat(2)).is_empty()
   expect likely_for(landmark, landmark, second_time: 6).is_empty()
   expect likely_for(each("", landmark), "").is_empty()
+}
+
+test "proposed matches line up the records around them" {
+  grouping = Joining.new(Grouping.new(5), copies_of("a@0 x@0 a@0 a@0 y@0 a@0")).finish()
+  joining = Joining.new(grouping, copies_of("a@0 a@0 x@0 a@0 y@0 a@0"))
+  order = timeline.by_sequence(grouping)
+  expect by_proposals(joining, order, [Match { id: 1, position: 2 }, Match { id: 4, position: 4 }])
+    == Map.of_pairs([(0, 1), (1, 2), (2, 3), (3, 4), (4, 4), (5, 5)])
+  expect by_proposals(joining, order, []).is_empty()
 }

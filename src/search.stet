@@ -183,7 +183,7 @@ fn Repeats.choices(
   edit self,
   joining: Joining,
   id: Size,
-  likely: Size?,
+  likely: [Size],
   limit: Limit,
 ) -> List<Size> {
   claim @by_position == old @by_position and @by_time == old @by_time and @crowd == old @crowd
@@ -207,7 +207,7 @@ fn Repeats.choices(
   // closest in time suit a steady stream. The likely ones suit a slow relay that missed some.
   closest = @closest_to(joining.copies, joining.grouping.records[id].earliest)
   choices.append(@around(joining, id, closest, reach))
-  if likely is some(position) { choices.append(@around(joining, id, position, reach)) }
+  for position in likely { choices.append(@around(joining, id, position, reach)) }
   choices
 }
 
@@ -222,7 +222,7 @@ fn propose(
   joining: Joining,
   order: [Size],
   take bodies: Map<Str, Repeats>,
-  likely: Map<Size, Size>,
+  line_ups: [Map<Size, Size>],
   limit: Limit,
 ) -> List<Match>? {
   spec is_thorough = is_complete(old bodies, joining)
@@ -238,7 +238,9 @@ fn propose(
 
     if joining.places[id] is not none { continue }
     edit repeats = bodies.get(joining.grouping.records[id].body) else continue
-    choices = repeats.choices(joining, id, likely.get(id), limit)
+    var likely = line_ups.filter_map(line_up => line_up.get(id))
+    likely.dedup()
+    choices = repeats.choices(joining, id, likely, limit)
     if not choices.is_empty() { has_choice = true }
     chains.extend(id, choices.map(at => candidate(joining, id, at)))
   }
@@ -263,6 +265,27 @@ fn sweep(joining: Joining, order: [Size], limit: Limit) -> List<Match> {
   chain
 }
 
+// Makes the matches that needn't be weighed against a crowded body's. Returns the ways to line up
+// the records that are left.
+fn match_first(edit joining: Joining, order: [Size], limit: Limit) -> List<Map<Size, Size>> {
+  claim identical(joining.grouping, old joining.grouping) and joining.copies == old joining.copies
+
+  var uncrowded = unmatched_by_body(joining, limit)
+  has_crowd = uncrowded.any((_, repeats) => repeats.crowd is not none)
+  uncrowded.retain((_, repeats) => repeats.crowd is none)
+  rare = propose(joining, order, uncrowded, [], limit) else []
+  if not has_crowd {
+    _ = joining.accept(rare)
+    return []
+  }
+
+  // One wrong match of a rare body would split every crowded event between its two copies. So only
+  // lone alarms are matched now, and the others just show where to look.
+  alarms = lone.partners(joining)
+  _ = joining.accept(rare.filter(each => alarms.get(each.id) == each.position))
+  [landmarks.by_runs(joining, order), landmarks.by_proposals(joining, order, rare)]
+}
+
 // Makes matches until none is left to make. Returns the number of rounds, each of which visits the
 // whole grouping.
 fn match_all(edit joining: Joining, limit: Limit) -> Int {
@@ -270,20 +293,11 @@ fn match_all(edit joining: Joining, limit: Limit) -> Int {
   claim splitting.is_exhausted(joining)
 
   order = timeline.by_sequence(joining.grouping)
-
-  // Crowded bodies sit out the first round. If there are any, it only matches lone alarms, since
-  // one wrong match of a rare body would split every crowded event between its two copies.
-  var uncrowded = unmatched_by_body(joining, limit), rounds = 1
-  has_crowd = uncrowded.any((_, repeats) => repeats.crowd is not none)
-  uncrowded.retain((_, repeats) => repeats.crowd is none)
-  rare = propose(joining, order, uncrowded, Map(), limit) else []
-  alarms = if has_crowd { lone.partners(joining) } else { Map<Size, Size>() }
-  _ = joining.accept(rare.filter(each => not has_crowd or alarms.get(each.id) == each.position))
-
-  likely = if has_crowd { landmarks.likely_positions(joining, order) } else { Map<Size, Size>() }
+  line_ups = match_first(edit joining, order, limit)
 
   // A chain can also pass over a lawful match, since `order` ranks records that no archive does.
-  while propose(joining, order, unmatched_by_body(joining, limit), likely, limit) is some(chain) {
+  var rounds = 1
+  while propose(joining, order, unmatched_by_body(joining, limit), line_ups, limit) is some(chain) {
     if not joining.accept(chain) { panic("a chain has at least one match that's allowed") }
     if rounds >= patient_rounds { _ = joining.accept(sweep(joining, order, limit)) }
     rounds += 1

@@ -248,3 +248,14 @@ test "whichever alarms two relays lose, they split none of the crowded events" {
 
   expect_no_extra_record(bodies, first, second, 8)
 }
+
+test "rare bodies show where to look, when lost copies leave no run of bodies whole" {
+  var bodies = stream(each(1, 2, 3), 1000, 3)
+  for event in 0..1000 by 5 { bodies[event] = 100 + event % 200 }
+  expect_no_extra_record(
+    bodies,
+    List.filled_by(1000, event => event % 19 != 3),
+    List.filled_by(1000, event => event % 7 != 2),
+    32,
+  )
+}
