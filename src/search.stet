@@ -265,16 +265,30 @@ fn sweep(joining: Joining, order: [Size], limit: Limit) -> List<Match> {
   chain
 }
 
-// Makes the matches that needn't be weighed against a crowded body's. Returns the ways to line up
-// the records that are left.
+// Returns the best chain of the lone alarms that can still be matched.
+fn propose_alarms(joining: Joining, order: [Size], alarms: Map<Size, Size>) -> List<Match> {
+  var chains = Chains.new(joining.copies.size)
+  for id in order {
+    position = alarms.get(id) else continue
+    if joining.allows(id, position) { chains.extend(id, [candidate(joining, id, position)]) }
+  }
+
+  chains.best()
+}
+
+// Makes the matches that no crowded body may hinder. Returns the ways to line up the records that
+// are left.
 fn match_first(edit joining: Joining, order: [Size], limit: Limit) -> List<Map<Size, Size>> {
   claim identical(joining.grouping, old joining.grouping) and joining.copies == old joining.copies
 
-  var uncrowded = unmatched_by_body(joining, limit)
-  has_crowd = uncrowded.any((_, repeats) => repeats.crowd is not none)
-  uncrowded.retain((_, repeats) => repeats.crowd is none)
-  rare = propose(joining, order, uncrowded, [], limit) else []
-  if not has_crowd {
+  var bodies = unmatched_by_body(joining, limit), crowded = Set<Text>()
+  for body, repeats in bodies {
+    if repeats.crowd is not none { crowded.add(body) }
+  }
+
+  bodies.retain((_, repeats) => repeats.crowd is none)
+  rare = propose(joining, order, bodies, [], limit) else []
+  if crowded.is_empty() {
     _ = joining.accept(rare)
     return []
   }
@@ -283,11 +297,24 @@ fn match_first(edit joining: Joining, order: [Size], limit: Limit) -> List<Map<S
   // lone alarms are matched now, and the others just show where to look.
   alarms = lone.partners(joining)
   _ = joining.accept(rare.filter(each => alarms.get(each.id) == each.position))
-  [landmarks.by_runs(joining, order), landmarks.by_proposals(joining, order, rare)]
+  line_ups: List<Map<Size, Size>> = [
+    landmarks.by_runs(joining, order),
+    landmarks.by_proposals(joining, order, rare),
+  ]
+
+  // An alarm that lost to those others yields only to the ones that are still worth making when
+  // all bodies are weighed together.
+  if alarms.any((id, position) => joining.allows(id, position)) {
+    best = propose(joining, order, unmatched_by_body(joining, limit), line_ups, limit) else []
+    _ = joining.accept(best.filter(each => not crowded.has(joining.copies[each.position].body)))
+    _ = joining.accept(propose_alarms(joining, order, alarms))
+  }
+
+  line_ups
 }
 
-// Makes matches until none is left to make. Returns the number of rounds, each of which visits the
-// whole grouping.
+// Makes matches until none is left to make. Returns the number of rounds, counting `match_first` as
+// one. Each visits the whole grouping.
 fn match_all(edit joining: Joining, limit: Limit) -> Int {
   claim identical(joining.grouping, old joining.grouping) and joining.copies == old joining.copies
   claim splitting.is_exhausted(joining)

@@ -147,6 +147,42 @@ test "a lone alarm doesn't outrank other rare bodies, even if there's a crowd el
   expect grouped_in_a_crowd(5, archives).records.size == 2 + 2 + 9
 }
 
+test "nor do rare matches that are never made leave a lone alarm to the stuck sensor" {
+  archives: List<Text> = ["b@0 b@0 x@0 " + stuck(9, 0, 0), stuck(9, 0, 0) + "x@0 b@0 b@0"]
+  expect grouped_in_a_crowd(5, archives).records.count(record => record.body == "x") == 1
+}
+
+test "an alarm is lone even if its body is crowded at another time" {
+  archives: List<Text> = ["a@50 " + stuck(9, 0, 0), stuck(9, 0, 0) + "a@50"]
+  expect grouped_in_a_crowd(5, archives).records.count(record => record.earliest == 50) == 1
+}
+
+// A few copies of one body at one time, or a long run from a stuck sensor.
+type Burst = stuck | once(body: Digit) | twice(body: samples.Body)
+
+fn words_of(bursts: [Burst]) -> Text {
+  bursts
+    .map(burst => match burst {
+      :stuck => "stuck@0 ".repeat(5)
+      :once(body) => "{body}@0 "
+      :twice(body) => "{body.name}@0 ".repeat(2)
+    })
+    .join("")
+}
+
+test "a stuck sensor never hides a lone alarm" (bursts: [Burst; 6], seed: u64) {
+  var rng = random.new(seed), shuffled = bursts
+  rng.shuffle(edit shuffled)
+  (first, second) = (words_of(bursts), words_of(shuffled))
+  records = sightings(grouped_in_a_crowd(0, [first, second]))
+  others = records.filter(record => record.size == 2 and record[0].body != "stuck")
+
+  // The alarm is matched, or else it would cross a match of some other body.
+  for (i, j) in rulebook.lone_pairs(copies_of(first), copies_of(second), 0) {
+    expect others.any(pair => (pair[0].line - (i + 1)) * (pair[1].line - (j + 1)) <= 0)
+  }
+}
+
 // How the times run in one part of an archive.
 table Stretch | start: Int | step: Int {
   level       | 200        | 0
