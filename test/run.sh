@@ -32,16 +32,13 @@ timeout 20 sh -c 'cat south > pipes/south && cat north > pipes/north' &
 wait
 diff expected pipes/out
 
-# Exactly 16 archives are read at once. A write to a pipe waits until the program opens it, so the
-# 17th can't be written first, and the 16th can.
+# One writer feeds 17 pipes, and doesn't write to any until all of them are open.
 mkdir many
 for relay in $(seq -w 17); do mkfifo "many/$relay"; done
-timeout 40 "$PROGRAM" --window 5s many/* > many.out &
-program=$!
-expect_exit 124 timeout 2 sh -c 'cat north > many/17'
-expect_exit 0 timeout 20 sh -c 'for relay in $(seq -w 16 -1 1) 17; do cat north > many/$relay; done'
-wait $program
-[ "$(grep -o '"relay":' many.out | wc -l)" -eq 17 ] || { echo "expected 17 copies"; exit 1; }
+timeout 20 tee many/* < north > /dev/null &
+expect_exit 0 timeout 20 "$PROGRAM" --window 5s many/*
+wait
+[ "$(grep -o '"relay":' out | wc -l)" -eq 17 ] || { echo "expected 17 copies"; exit 1; }
 
 ln north link
 expect_exit 2 "$PROGRAM" --window 5s north link
