@@ -18,9 +18,6 @@
   input built to show it. The alternative is a slower search that revisits its matches.
 - **Is a last line with no ending a copy?** It is now, so an archive that was cut off within a body
   gives an unmatched copy and no error. The alternative is to refuse such an archive.
-- **May there be more than 16 pipes?** The 17th isn't opened until an earlier one ends, so one
-  writer that holds them all open, such as `tee`, waits forever. The alternative is no limit for
-  pipes.
 
 ## Rules that must always hold
 1. Every copy is in exactly one output record.
@@ -63,4 +60,7 @@
 - Every archive that can't be read or parsed is reported, with its first bad line. If both kinds of
   failure occur, the exit code is 2.
 - In a relay's name, a byte that isn't UTF-8 is printed as a private-use character.
-- Up to 16 archives are read at once.
+- Every pipe is opened at the start, and all are read at once. Plain files are read alongside them,
+  up to 16 archives in all, or one at a time if there are 16 pipes or more.
+- If a pipe can't be opened, as when too many files are open, the exit code is 2. No pipe is then
+  read, since their writer might never end them, so a bad line in one goes unreported.

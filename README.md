@@ -28,6 +28,9 @@ the bodies that repeat very often, so that a stuck sensor can't hide it. This ca
 If two relays each lose a different one of two nearby alarms, the two that are left look like one
 event, and the heartbeats between them are split.
 
+One writer, such as `tee`, can feed as many pipes as the system lets the command have open at once.
+Beyond that the command fails. The number of plain files has no such limit.
+
 The exit code is 1 for a bad line, 2 for a wrong command line or an archive that can't be read, and
 3 if output was lost, or 141 if that's because its reader closed the pipe. After 1 or 2, no records
 are printed.
@@ -79,5 +82,6 @@ The command panics, before it prints a record, if one of these fails:
   which fails is reported, and the messages and exit codes of failures.
 - The JSON's names and spelling. The printed output is also checked against the rules above on
   generated archives, and at the window's last nanosecond.
-- That 16 archives are read at once, and that large ones finish, even with a stuck sensor whose
-  times run backward or miss the window.
+- That one writer can feed hundreds of pipes in any order, that too many pipes fail with exit code
+  2, and that hundreds of plain files work when fewer may be open.
+- That large archives finish, even with a stuck sensor whose times run backward or miss the window.

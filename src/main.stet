@@ -51,12 +51,12 @@ fn find_repeat(files: [cli.File]) -> Repeat {
 }
 
 fn report_failure(failure: readers.Failure, relays: [Text]) -> u8 {
-  claim result == if failure is :unreadable(_) { 2 } else { 1 }
+  claim result == if failure.cause is :unreadable(_) { 2 } else { 1 }
 
-  match failure {
+  match failure.cause {
     :unreadable(e) => complain(exit_bad_argument, e.unquoted())
-    :bad_line(index, bad) =>
-      complain(exit_bad_line, "{relays[index]}:{bad.line}: {bad.problem.message}")
+    :bad_line(bad) =>
+      complain(exit_bad_line, "{relays[failure.index]}:{bad.line}: {bad.problem.message}")
   }
 }
 

@@ -5,19 +5,43 @@ import tasks
 import server/mailbox
 import ./archive { BadLine, RelayCopy }
 
-// This bounds the open files, and the unparsed bytes that are in memory.
+// This bounds the open files, and the unparsed bytes that are in memory. Pipes count toward it but
+// never wait for it, since their writer may end none of them until all are read.
 const max_readers = 16
 
 // A parsed archive, and its index in the list of paths.
 pub data Delivery { index: Size, copies: Frozen<List<RelayCopy>> }
 
-pub type Failure = unreadable(io.Error) | bad_line(index: Size, bad: BadLine)
+pub type Cause = unreadable(io.Error) | bad_line(BadLine)
+pub data Failure { index: Size, cause: Cause }
+
+// An archive that's open, and its index in the list of paths.
+type Input { index: Size, file: io.File }
 
 shared port Deliveries = mailbox.Mailbox<Delivery, ()>
 
-fn read_archive(index: Size, path: Path) -> Failure? {
+// A terminal counts, since it also waits for its writer. An archive that can't be looked up is left
+// for its reader to report.
+fn is_pipe(path: Path) -> Bool {
+  stat = io.stat(path) catch _ { return false }
+  stat?.kind is some(:pipe | :char_device)
+}
+
+fn open(paths: [Path], index: Size) -> Input {
+  claim before io.open(opened) { identical(opened, paths[index]) }
+  claim if succeeds {
+    result.index == index and result.file.name == paths[index].display()
+  }
+
+  Input {
+    index,
+    file: io.open(paths[index]) catch e { fail Failure { index, cause: :unreadable(e) } },
+  }
+}
+
+fn read_archive(input: Input) -> Failure? {
   // An archive is delivered whole, under its own index, unless a failure is returned for it.
-  claim before mailbox.call<Delivery, ()>(_, delivery, _) { delivery.index == index }
+  claim before mailbox.call<Delivery, ()>(_, delivery, _) { delivery.index == input.index }
   claim before archive.parse(parsed_bytes) {
     any io.Reader.read_all returned bytes { parsed_bytes == bytes }
   }
@@ -26,12 +50,16 @@ fn read_archive(index: Size, path: Path) -> Failure? {
     any archive.parse(_) returned parsed_copies { delivery.copies.value == parsed_copies }
   }
 
-  claim before io.reader(opened) { identical(opened, path) }
+  claim before io.File.reader(file, _, _) { file.name == input.file.name }
   claim (result is none) == (mailbox.call<Delivery, ()> returned _)
 
-  contents = io.reader(path).read_all() catch e { return :unreadable(e) }
+  index = input.index
+  contents = input.file.reader().read_all() catch e {
+    return Failure { index, cause: :unreadable(e) }
+  }
+
   parsed = cores.compute(() => Frozen.of(archive.parse(contents))) catch bad {
-    return :bad_line(index, bad)
+    return Failure { index, cause: :bad_line(bad) }
   }
 
   copies = parsed else panic("nothing cancels a reader")
@@ -47,25 +75,45 @@ fn read_archive(index: Size, path: Path) -> Failure? {
 // what's reported doesn't depend on which is faster.
 pub fn read_all(paths: [Path], receive: fn(take Delivery)) -> List<Failure> {
   claim if result.is_empty() {
-    every read_archive(_, _) returned outcome { outcome is none }
+    open never failed and every read_archive(_) returned outcome { outcome is none }
   }
 
-  claim before read_archive(at, path) { 0 <= at < paths.size and identical(path, paths[at]) }
+  claim before read_archive(input) {
+    input.index < paths.size and input.file.name == paths[input.index].display()
+  }
+
+  // A lookup can fail for want of a descriptor too, so they all come before any pipe is opened.
+  are_pipes = paths.map(path => is_pipe(path))
+  var pipes = List<Input>(), others = List<Size>(), failures = List<Failure>()
+  for index in 0..paths.size {
+    if are_pipes[index] {
+      pipes.push(open(paths, index) catch failure {
+        failures.push(failure)
+        continue
+      })
+    } else {
+      others.push(index)
+    }
+  }
+
+  // A writer that waits for the pipe which didn't open would never end the others.
+  if not failures.is_empty() { pipes.clear() }
 
   with Deliveries = mailbox.new() {
     (_, outcomes) = tasks.all(
       () => mailbox.serve(Deliveries, receive),
       () => {
-        outcomes = tasks.map_index(
-          paths.size,
-          max_tasks: max_readers,
-          index => read_archive(index, paths[index]),
+        (piped, stored) = tasks.all(
+          () => tasks.map(pipes, pipe => read_archive(pipe)),
+          () => tasks.map(others, max_tasks: max(max_readers - pipes.size, 1), index => {
+            read_archive(open(paths, index)) catch failure { some(failure) }
+          }),
         )
         Deliveries.close()
-        outcomes
+        piped + stored
       },
     )
 
-    outcomes.filter_map(outcome => outcome)
+    (failures + outcomes.filter_map(outcome => outcome)).sorted_by(failure => failure.index)
   }
 }
