@@ -76,6 +76,67 @@ test "any body is printed as it was written" (text: Text) with scenarios {
   })
 }
 
+fn warning(place: Str) -> Text {
+  "relay-dedup: {place}: the last line has no ending, and may be cut off\n"
+}
+
+test "an archive that may be cut off gets a warning, and keeps its last copy" with scenarios {
+  stdout = `{"kind":"event","body":"gauge-7 level=3.1","copies":[`
+    + `{"relay":"north.log","line":1,"time":"2027-01-07T08:00:00Z","delay_ms":0},`
+    + `{"relay":"south.log","line":1,"time":"2027-01-07T08:00:00.2Z","delay_ms":200}]}`
+    + "\n"
+    + `{"kind":"unmatched","body":"gauge-7 level=3.14","copies":[`
+    + `{"relay":"north.log","line":2,"time":"2027-01-07T08:00:01Z","delay_ms":0}]}`
+    + "\n"
+    + `{"kind":"unmatched","body":"gauge-7 level=3","copies":[`
+    + `{"relay":"south.log","line":2,"time":"2027-01-07T08:00:01.2Z","delay_ms":0}]}`
+    + "\n"
+  with_tool(() => {
+    write_file(
+      "north.log",
+      "2027-01-07T08:00:00Z gauge-7 level=3.1\n2027-01-07T08:00:01Z gauge-7 level=3.14\n",
+    )
+    write_file(
+      "south.log",
+      "2027-01-07T08:00:00.2Z gauge-7 level=3.1\n2027-01-07T08:00:01.2Z gauge-7 level=3",
+    )
+    expect run_command("--window 5s north.log south.log")
+      == CommandResult { stdout, stderr: warning("south.log:2") }
+  })
+}
+
+test "a CR is no ending, and the warnings go by name" with scenarios {
+  stdout = `{"kind":"event","body":"gate-2 open","copies":[`
+    + `{"relay":"south.log","line":1,"time":"2027-01-07T08:00:00Z","delay_ms":0},`
+    + `{"relay":"north.log","line":3,"time":"2027-01-07T08:00:00.5Z","delay_ms":500}]}`
+    + "\n"
+  with_tool(() => {
+    write_file("north.log", "\r\n\r\n2027-01-07T08:00:00.5Z gate-2 open\r")
+    write_file("south.log", "2027-01-07T08:00:00Z gate-2 open")
+    expect run_command("--window 5s south.log north.log")
+      == CommandResult { stdout, stderr: warning("north.log:3") + warning("south.log:1") }
+  })
+}
+
+test "a blank last line gets no warning" with scenarios {
+  stdout = `{"kind":"unmatched","body":"gate-2 open","copies":[`
+    + `{"relay":"north.log","line":1,"time":"2027-01-07T08:00:00Z","delay_ms":0}]}`
+    + "\n"
+  with_tool(() => {
+    write_file("north.log", "2027-01-07T08:00:00Z gate-2 open\n  ")
+    expect run_command("--window 5s empty north.log") == CommandResult { stdout }
+  })
+}
+
+test "nor does a run that fails" with scenarios {
+  stderr = "relay-dedup: south.log:2: expected an RFC 3339 time, such as 2027-01-07T08:00:00.250Z\n"
+  with_tool(() => {
+    write_file("north.log", "2027-01-07T08:00:00Z gate-2 open")
+    write_file("south.log", "2027-01-07T08:00:00.25Z gate-2 open\n2027-01-07T08:0")
+    expect run_command("--window 5s north.log south.log") == CommandResult { exit_code: 1, stderr }
+  })
+}
+
 test "every archive that fails is named, and no records are printed" with scenarios {
   bad = "relay-dedup: bad:2: expected an RFC 3339 time, such as 2027-01-07T08:00:00.250Z\n"
   missing = "relay-dedup: missing: no such file or folder\n"
