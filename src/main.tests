@@ -137,6 +137,40 @@ test "nor does a run that fails" with scenarios {
   })
 }
 
+test "wherever an archive is cut, the run fails, warns or has only whole copies" with scenarios {
+  whole = "\u{feff}2027-01-07T08:00:00Z a=1.5\r\n \r\n2027-01-07T08:00:01Z a=3.14 \n\t".bytes
+  cut = whole[..each(0..=whole.size)]
+  with_tool(() => {
+    write_file("a", concat([cut, "\n"]))
+    ended = run_command("-w 1s a")
+    write_file("a", cut)
+    result = run_command("-w 1s a")
+    expect result.stdout == ended.stdout and result.exit_code == ended.exit_code
+
+    last_line = cut.count(byte => byte == '\n') + 1
+    is_in_copy = result.stdout.contains(`"line":` + "{last_line},")
+    expect result.stderr == if is_in_copy { warning("a:{last_line}") } else { ended.stderr }
+    if result.stderr == "" {
+      bodies = result.stdout.lines().map(line => json.decode<PrintedRecord>(line).body)
+      expect bodies.all(body => body == "a=1.5" or body == "a=3.14 ")
+    }
+  })
+}
+
+test "whichever reader is faster and whatever fails, the warnings are the same" with scenarios {
+  with_tool(() => {
+    write_file("a", north)
+    write_file("z", north)
+    arguments = each("-w 1s a north south z", "-w 1s z south north a")
+    result = simulate(() => run_command(arguments))
+    if result.exit_code == 0 {
+      expect result.stderr == warning("a:2") + warning("north:2") + warning("z:2")
+    }
+
+    if result.exit_code is 1 | 2 { expect not result.stderr.contains("cut off") }
+  })
+}
+
 test "every archive that fails is named, and no records are printed" with scenarios {
   bad = "relay-dedup: bad:2: expected an RFC 3339 time, such as 2027-01-07T08:00:00.250Z\n"
   missing = "relay-dedup: missing: no such file or folder\n"
