@@ -16,8 +16,6 @@
 - **May one late copy split many events, with three or more archives?** It can now, since a match
   is never undone. If that copy is matched, those that overtook it can't be: 999 of them, in an
   input built to show it. The alternative is a slower search that revisits its matches.
-- **Is a last line with no ending a copy?** It is now, so an archive that was cut off within a body
-  gives an unmatched copy and no error. The alternative is to refuse such an archive.
 
 ## Rules that must always hold
 1. Every copy is in exactly one output record.
@@ -27,8 +25,8 @@
    archive keep that order.
 5. No event is split without cause: two records are never left apart if rules 2 to 4 would let them
    be one.
-6. The same archives give the same output, whichever reader is faster and in whatever order they're
-   named.
+6. The same archives give the same records and warnings, whichever reader is faster and in whatever
+   order they're named.
 7. If an archive can't be read in full, the command fails and prints no records.
 
 ## Other rules that a user would notice
@@ -37,7 +35,9 @@
 - Two copies in one archive never match each other, even if they're identical.
 - An archive's order is that of its lines. Its times may tie or go backward.
 - Bodies are compared byte for byte, including their spaces. An empty body is a bad line.
-- Blank lines, a byte-order mark and the CR of a CR LF are ignored. The last line needs no ending.
+- Blank lines, a byte-order mark and the CR of a CR LF are ignored.
+- A last line that doesn't end in LF is still a copy, and gets a warning unless it's blank. The
+  warnings come before the records, in order of name, and not in a run that exits with 1 or 2.
 - Times count to the nanosecond, and are printed as the archive spells them. Further digits are
   ignored, and a leap second counts as the second after it.
 - Archives are matched one at a time, in the order of their names, and a match is never undone. So

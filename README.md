@@ -28,6 +28,11 @@ the bodies that repeat very often, so that a stuck sensor can't hide it. This ca
 If two relays each lose a different one of two nearby alarms, the two that are left look like one
 event, and the heartbeats between them are split.
 
+If a relay was still writing, its last line may be cut short. So a last line with no LF is kept as a
+copy, with a warning on standard error that doesn't change the exit code:
+
+    relay-dedup: south.log:2: the last line has no ending, and may be cut off
+
 One writer, such as `tee`, can feed as many pipes as the system lets the command have open at once.
 Beyond that the command fails. The number of plain files has no such limit.
 
@@ -80,6 +85,7 @@ The command panics, before it prints a record, if one of these fails:
   every step that no matches cross.
 - That good archives are accepted, that a file which is named twice is refused, that every archive
   which fails is reported, and the messages and exit codes of failures.
+- That just the archives which may be cut off get a warning, in order of name.
 - The JSON's names and spelling. The printed output is also checked against the rules above on
   generated archives, and at the window's last nanosecond.
 - That one writer can feed hundreds of pipes in any order, that too many pipes fail with exit code

@@ -60,6 +60,14 @@ fn report_failure(failure: readers.Failure, relays: [Text]) -> u8 {
   }
 }
 
+fn warn_if_unended(receipt: readers.Receipt, relays: [Text]) {
+  line = receipt.unended_line else return
+  place = "{relays[receipt.index]}:{line}"
+  Log.line(
+    "relay-dedup: {system.unquoted_line(place)}: the last line has no ending, and may be cut off"
+  )
+}
+
 fn main() -> u8 {
   // The records are those for the window on the command line, to the nanosecond.
   claim before report.print(grouping, _) {
@@ -73,7 +81,7 @@ fn main() -> u8 {
 
   // Records are printed only if no reader failed, at most once, and in no other way.
   claim before report.print(_, _) {
-    last readers.read_all returned failed_reads and failed_reads.is_empty()
+    last readers.read_all returned reads and reads.failures.is_empty()
   }
 
   claim report.print.calls.size <= 1
@@ -93,8 +101,8 @@ fn main() -> u8 {
   }
 
   var matcher = Matcher.new(i128(options.window.micros()) * 1000)
-  failures = readers.read_all(files.map(file => file.path()), delivery => matcher.receive(delivery))
-  if failures.map(failure => report_failure(failure, relays)).max() is some(exit_code) {
+  outcomes = readers.read_all(files.map(file => file.path()), delivery => matcher.receive(delivery))
+  if outcomes.failures.map(failure => report_failure(failure, relays)).max() is some(exit_code) {
     prove exit_code != 0
     return exit_code
   }
@@ -102,6 +110,7 @@ fn main() -> u8 {
   // A failed lookup is usually reported by that archive's reader, along with the other failures.
   if repeat is :unknown(e) { return complain(exit_bad_argument, e.unquoted()) }
 
+  for receipt in outcomes.receipts { warn_if_unended(receipt, relays) }
   report.print(matcher.grouping, relays) catch e {
     return complain(exit_output_lost, "the output is incomplete: {e.unquoted()}")
   }

@@ -30,7 +30,8 @@ test "it lists each event, and each copy that's unmatched" with scenarios {
     + `{"relay":"north","line":2,"time":"2027-01-07T08:00:02Z","delay_ms":0}]}`
     + "\n"
   with_tool(() => {
-    expect run_command("--window 250ms north south empty") == CommandResult { stdout }
+    expect run_command("--window 250ms north south empty")
+      == CommandResult { stdout, stderr: warning("north:2") }
     expect not run_command("-w 249999us north south").stdout.contains(`"event"`)
     expect run_command("-w 0s empty") == CommandResult {}
   })

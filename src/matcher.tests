@@ -33,7 +33,7 @@ fn expect_same_as_one_reader(window: Window, archives: [Text]) {
       matcher.receive(delivery)
       Published.post(sightings(matcher.grouping))
     })
-  }))
+  })).failures
 
   matched = matcher.grouping.archives.size
   expect matched + matcher.early.size + failures.size == archives.size

@@ -15,6 +15,15 @@ pub data Delivery { index: Size, copies: Frozen<List<RelayCopy>> }
 pub type Cause = unreadable(io.Error) | bad_line(BadLine)
 pub data Failure { index: Size, cause: Cause }
 
+// What a reader knows of an archive that it delivered. `unended_line` is the number of its last
+// line, if that may be cut off.
+pub data Receipt { index: Size, unended_line: Int? }
+
+// Each list is in the order of the paths.
+pub data Outcomes { receipts: List<Receipt>, failures: List<Failure> }
+
+type Outcome = delivered(Receipt) | failed(Failure)
+
 // An archive that's open, and its index in the list of paths.
 type Input { index: Size, file: io.File }
 
@@ -39,7 +48,7 @@ fn open(paths: [Path], index: Size) -> Input {
   }
 }
 
-fn read_archive(input: Input) -> Failure? {
+fn read_archive(input: Input) -> Outcome {
   // An archive is delivered whole, under its own index, unless a failure is returned for it.
   claim before mailbox.call<Delivery, ()>(_, delivery, _) { delivery.index == input.index }
   claim before archive.parse(parsed_bytes) {
@@ -51,31 +60,31 @@ fn read_archive(input: Input) -> Failure? {
   }
 
   claim before io.File.reader(file, _, _) { file.name == input.file.name }
-  claim (result is none) == (mailbox.call<Delivery, ()> returned _)
+  claim (result is :delivered(_)) == (mailbox.call<Delivery, ()> returned _)
 
   index = input.index
   contents = input.file.reader().read_all() catch e {
-    return Failure { index, cause: :unreadable(e) }
+    return :failed(Failure { index, cause: :unreadable(e) })
   }
 
   parsed = cores.compute(() => Frozen.of(archive.parse(contents))) catch bad {
-    return Failure { index, cause: :bad_line(bad) }
+    return :failed(Failure { index, cause: :bad_line(bad) })
   }
 
   copies = parsed else panic("nothing cancels a reader")
+  unended_line = if archive.is_unended(contents) { copies.value.last()?.line } else { none }
   mailbox.call(Deliveries, Delivery { index, copies }) catch _ {
     panic("the mailbox is open until every reader has ended")
   }
 
-  none
+  :delivered(Receipt { index, unended_line })
 }
 
-// Calls `receive`, in this task, with each archive as soon as it's parsed. Returns a failure for
-// each of the others, in the order of `paths`. One failure doesn't stop the other readers, so that
-// what's reported doesn't depend on which is faster.
-pub fn read_all(paths: [Path], receive: fn(take Delivery)) -> List<Failure> {
-  claim if result.is_empty() {
-    open never failed and every read_archive(_) returned outcome { outcome is none }
+// Calls `receive`, in this task, with each archive as soon as it's parsed. One failure doesn't stop
+// the other readers, so that what's reported doesn't depend on which is faster.
+pub fn read_all(paths: [Path], receive: fn(take Delivery)) -> Outcomes {
+  claim if result.failures.is_empty() {
+    open never failed and every read_archive(_) returned outcome { outcome is :delivered(_) }
   }
 
   claim before read_archive(input) {
@@ -106,7 +115,7 @@ pub fn read_all(paths: [Path], receive: fn(take Delivery)) -> List<Failure> {
         (piped, stored) = tasks.all(
           () => tasks.map(pipes, pipe => read_archive(pipe)),
           () => tasks.map(others, max_tasks: max(max_readers - pipes.size, 1), index => {
-            read_archive(open(paths, index)) catch failure { some(failure) }
+            read_archive(open(paths, index)) catch failure { Outcome.failed(failure) }
           }),
         )
         Deliveries.close()
@@ -114,6 +123,16 @@ pub fn read_all(paths: [Path], receive: fn(take Delivery)) -> List<Failure> {
       },
     )
 
-    (failures + outcomes.filter_map(outcome => outcome)).sorted_by(failure => failure.index)
+    var receipts = List<Receipt>()
+    for outcome in take outcomes {
+      match take outcome {
+        :delivered(receipt) => receipts.push(receipt)
+        :failed(failure) => failures.push(failure)
+      }
+    }
+
+    receipts.sort_by(receipt => receipt.index)
+    failures.sort_by(failure => failure.index)
+    Outcomes { receipts, failures }
   }
 }
