@@ -31,6 +31,10 @@ done
 archive 250000 0 0 250000 > lossy8
 expect_events 250000 lossy*
 
+# One archive of more than a million copies, none of which may go missing.
+archive 1000001 0 0 1000001 > long
+expect_events 1000001 long
+
 # A stuck sensor, each of whose copies has thousands of others in its window.
 for relay in 0 1 2; do archive 200000 $((relay * 1500)) 0 1 > "stuck$relay"; done
 expect_events 200000 stuck*
