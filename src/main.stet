@@ -79,6 +79,14 @@ fn main() -> u8 {
   // No two of them could be one.
   claim before report.print(grouping, _) { splitting.has_no_split(grouping) }
 
+  // They have every copy that a reader parsed, whatever happened on the way to the matcher.
+  claim before report.print(grouping, _) {
+    last readers.read_all returned reads and every receipt in reads.receipts {
+      grouping.archives.get(receipt.index) is some(matched)
+        and matched.copies.map(each => each.line) == receipt.lines
+    }
+  }
+
   // Records are printed only if no reader failed, at most once, and in no other way.
   claim before report.print(_, _) {
     last readers.read_all returned reads and reads.failures.is_empty()

@@ -15,9 +15,12 @@ pub data Delivery { index: Size, copies: Frozen<List<RelayCopy>> }
 pub type Cause = unreadable(io.Error) | bad_line(BadLine)
 pub data Failure { index: Size, cause: Cause }
 
-// What a reader knows of an archive that it delivered. `unended_line` is the number of its last
-// line, if that may be cut off.
-pub data Receipt { index: Size, unended_line: Int? }
+// What a reader knows of an archive that it delivered. This doesn't go through the mailbox.
+pub data Receipt {
+  index: Size,
+  lines: List<Int>,    // the line of each copy that it parsed
+  unended_line: Int?,  // the last of them, if that may be cut off
+}
 
 // Each list is in the order of the paths.
 pub data Outcomes { receipts: List<Receipt>, failures: List<Failure> }
@@ -62,6 +65,13 @@ fn read_archive(input: Input) -> Outcome {
   claim before io.File.reader(file, _, _) { file.name == input.file.name }
   claim (result is :delivered(_)) == (mailbox.call<Delivery, ()> returned _)
 
+  // The receipt lists every copy that was parsed.
+  claim if result is :delivered(receipt) {
+    receipt.index == input.index and any archive.parse(_) returned parsed_copies {
+      receipt.lines == parsed_copies.map(each => each.line)
+    }
+  }
+
   index = input.index
   contents = input.file.reader().read_all() catch e {
     return :failed(Failure { index, cause: :unreadable(e) })
@@ -72,19 +82,23 @@ fn read_archive(input: Input) -> Outcome {
   }
 
   copies = parsed else panic("nothing cancels a reader")
-  unended_line = if archive.is_unended(contents) { copies.value.last()?.line } else { none }
+  lines = copies.value.map(each => each.line)
+  unended_line = if archive.is_unended(contents) { lines.last() } else { none }
   mailbox.call(Deliveries, Delivery { index, copies }) catch _ {
     panic("the mailbox is open until every reader has ended")
   }
 
-  :delivered(Receipt { index, unended_line })
+  :delivered(Receipt { index, lines, unended_line })
 }
 
 // Calls `receive`, in this task, with each archive as soon as it's parsed. One failure doesn't stop
 // the other readers, so that what's reported doesn't depend on which is faster.
 pub fn read_all(paths: [Path], receive: fn(take Delivery)) -> Outcomes {
+  // Unless there's a failure, every archive that was read has its receipt returned.
   claim if result.failures.is_empty() {
-    open never failed and every read_archive(_) returned outcome { outcome is :delivered(_) }
+    open never failed and every read_archive(_) returned outcome {
+      outcome is :delivered(receipt) and result.receipts.has(receipt)
+    }
   }
 
   claim before read_archive(input) {
