@@ -28,6 +28,7 @@
 6. The same archives give the same records and warnings, whichever reader is faster and in whatever
    order they're named.
 7. If an archive can't be read in full, the command fails and prints no records.
+8. If copies that were read go missing before matching, the run never succeeds.
 
 ## Other rules that a user would notice
 - `--window` has no default, and is a whole number of microseconds. Two copies that are exactly the
@@ -47,7 +48,7 @@
   The limit is 4,000,000 divided by the number of records so far, and at least 32. Each record of a
   crowded body weighs only the copies that are next in turn, around the closest in time, or lined up
   by a run of 24 bodies that the archive has just once, or by the best matches of the uncrowded
-  bodies. If eight rounds don't finish that, each record takes the next copy that it can. The seven
+  bodies. If eight rounds don't finish that, each record takes the next copy that it can. The eight
   rules still hold, but many more copies may be left unmatched if a relay's clock runs backward, or
   if its delay spans many repeats and it loses a fifth of its copies.
 - Being rare earns a body no precedence over a crowded one, with one exception. A *lone alarm* is

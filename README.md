@@ -69,6 +69,8 @@ JSON. They don't follow an archive through the mailbox, from its reader to the m
 ## What's checked on every run
 The command panics, before it prints a record, if one of these fails:
 - The matcher receives no archive twice, and ends with as many as were named.
+- For each archive, the copies that were matched have just the line numbers of those that its reader
+  parsed, so none went missing on the way. It's proved that no record is printed otherwise.
 - Each round of the search that has a match to choose from makes at least one. The proof that no
   event is split relies on this.
 

@@ -118,6 +118,10 @@ fn main() -> u8 {
   // A failed lookup is usually reported by that archive's reader, along with the other failures.
   if repeat is :unknown(e) { return complain(exit_bad_argument, e.unquoted()) }
 
+  if not outcomes.receipts.all(receipt => matcher.has_matched(receipt)) {
+    panic("copies went missing between a reader and the matcher")
+  }
+
   for receipt in outcomes.receipts { warn_if_unended(receipt, relays) }
   report.print(matcher.grouping, relays) catch e {
     return complain(exit_output_lost, "the output is incomplete: {e.unquoted()}")

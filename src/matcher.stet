@@ -1,7 +1,7 @@
 // The state of the one task that matches copies.
 import ./archive { RelayCopy }
 import ./grouping { Grouping, Window }
-import ./readers { Delivery }
+import ./readers { Delivery, Receipt }
 import ./search
 import ./splitting
 
@@ -58,6 +58,13 @@ pub fn Matcher.receive(edit self, take delivery: Delivery) {
     so_far = replace(edit @grouping, Grouping.new(@grouping.window))
     @grouping = search.add_archive(so_far, copies.into_owned())
   }
+}
+
+// Returns true if the archive was matched with just the copies that its reader parsed. No proof
+// follows them through the mailbox, so this is what shows that none went missing.
+pub fn Matcher.has_matched(self, receipt: Receipt) -> Bool {
+  @grouping.archives.get(receipt.index) is some(matched)
+    and matched.copies.map(each => each.line) == receipt.lines
 }
 
 // Once every archive has been received, all of them are matched, each under its own index.

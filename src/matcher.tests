@@ -28,16 +28,18 @@ fn expect_same_as_one_reader(window: Window, archives: [Text]) {
   }
 
   var matcher = Matcher.new(window)
-  failures = always(nothing_crosses, () => simulate(() => {
+  outcomes = always(nothing_crosses, () => simulate(() => {
     readers.read_all(paths, delivery => {
       matcher.receive(delivery)
       Published.post(sightings(matcher.grouping))
     })
-  })).failures
+  }))
 
+  failures = outcomes.failures
   matched = matcher.grouping.archives.size
   expect matched + matcher.early.size + failures.size == archives.size
   expect failures.is_empty() == (matched == archives.size)
+  expect outcomes.receipts.count(receipt => matcher.has_matched(receipt)) == matched
   if not sim.had_generated_fault() { expect failures.is_empty() }
 
   var expected = Grouping.new(window)
@@ -68,4 +70,25 @@ test "an archive waits for those before it" {
   }
 
   expect matcher.grouping.archives.map(each => each.copies[0].time) == [0, 1, 2]
+}
+
+// What can happen to a delivery on its way.
+type Mishap = dropped | cut(keep: Digit) | skipped(at: Digit) | overwritten(at: Digit)
+
+test "copies that go missing before they're matched are noticed" (mishap: Mishap) {
+  Fs.files["relay"] = in_archive_format("a@0 ".repeat(11)).into_bytes()
+  var matcher = Matcher.new(5)
+  outcomes = readers.read_all(["./relay"], delivery => {
+    var copies = copy delivery.copies.value
+    match mishap {
+      :dropped => return
+      :cut(keep) => copies.truncate(keep)
+      :skipped(at) => _ = copies.remove(at)
+      :overwritten(at) => copies[at] = copies[at + 1]
+    }
+
+    matcher.receive(Delivery { index: delivery.index, copies: Frozen.of(copies) })
+  })
+
+  expect outcomes.receipts.map(receipt => matcher.has_matched(receipt)) == [false]
 }
