@@ -27,6 +27,26 @@ pub data Outcomes { receipts: List<Receipt>, failures: List<Failure> }
 
 type Outcome = delivered(Receipt) | failed(Failure)
 
+fn Outcomes.new(outcomes: [Outcome]) -> Outcomes {
+  claim if result.failures.is_empty() {
+    every outcome in outcomes {
+      outcome is :delivered(receipt) and result.receipts.has(receipt)
+    }
+  }
+
+  var receipts = List<Receipt>(), failures = List<Failure>()
+  for outcome in outcomes {
+    match outcome {
+      :delivered(receipt) => receipts.push(receipt)
+      :failed(failure) => failures.push(failure)
+    }
+  }
+
+  receipts.sort_by(receipt => receipt.index)
+  failures.sort_by(failure => failure.index)
+  Outcomes { receipts, failures }
+}
+
 // An archive that's open, and its index in the list of paths.
 type Input { index: Size, file: io.File }
 
@@ -91,6 +111,42 @@ fn read_archive(input: Input) -> Outcome {
   :delivered(Receipt { index, lines, unended_line })
 }
 
+fn read_file(paths: [Path], index: Size) -> Outcome {
+  read_archive(open(paths, index)) catch failure { Outcome.failed(failure) }
+}
+
+// Reads all the pipes at once, and the other archives alongside them.
+fn read_each(paths: [Path]) -> List<Outcome> {
+  claim open never failed or result.any(outcome => outcome is :failed(_))
+  claim every read_archive(_) returned outcome { result.has(outcome) }
+
+  // A lookup can fail for want of a descriptor too, so they all come before any pipe is opened.
+  are_pipes = paths.map(path => is_pipe(path))
+  var pipes = List<Input>(), files = List<Size>(), unopened = List<Outcome>()
+  for index in 0..paths.size {
+    invariant open never failed or unopened.any(outcome => outcome is :failed(_))
+
+    if are_pipes[index] {
+      pipes.push(open(paths, index) catch failure {
+        unopened.push(:failed(failure))
+        continue
+      })
+    } else {
+      files.push(index)
+    }
+  }
+
+  // A writer that waits for the pipe which didn't open would never end the others.
+  if not unopened.is_empty() { pipes.clear() }
+
+  file_readers = max(max_readers - pipes.size, 1)
+  (piped, stored) = tasks.all(
+    () => tasks.map(pipes, pipe => read_archive(pipe)),
+    () => tasks.map(files, max_tasks: file_readers, index => read_file(paths, index)),
+  )
+  unopened + piped + stored
+}
+
 // Calls `receive`, in this task, with each archive as soon as it's parsed. One failure doesn't stop
 // the other readers, so that what's reported doesn't depend on which is faster.
 pub fn read_all(paths: [Path], receive: fn(take Delivery)) -> Outcomes {
@@ -105,48 +161,16 @@ pub fn read_all(paths: [Path], receive: fn(take Delivery)) -> Outcomes {
     input.index < paths.size and input.file.name == paths[input.index].display()
   }
 
-  // A lookup can fail for want of a descriptor too, so they all come before any pipe is opened.
-  are_pipes = paths.map(path => is_pipe(path))
-  var pipes = List<Input>(), others = List<Size>(), failures = List<Failure>()
-  for index in 0..paths.size {
-    if are_pipes[index] {
-      pipes.push(open(paths, index) catch failure {
-        failures.push(failure)
-        continue
-      })
-    } else {
-      others.push(index)
-    }
-  }
-
-  // A writer that waits for the pipe which didn't open would never end the others.
-  if not failures.is_empty() { pipes.clear() }
-
   with Deliveries = mailbox.new() {
     (_, outcomes) = tasks.all(
       () => mailbox.serve(Deliveries, receive),
       () => {
-        (piped, stored) = tasks.all(
-          () => tasks.map(pipes, pipe => read_archive(pipe)),
-          () => tasks.map(others, max_tasks: max(max_readers - pipes.size, 1), index => {
-            read_archive(open(paths, index)) catch failure { Outcome.failed(failure) }
-          }),
-        )
+        outcomes = read_each(paths)
         Deliveries.close()
-        piped + stored
+        outcomes
       },
     )
 
-    var receipts = List<Receipt>()
-    for outcome in take outcomes {
-      match take outcome {
-        :delivered(receipt) => receipts.push(receipt)
-        :failed(failure) => failures.push(failure)
-      }
-    }
-
-    receipts.sort_by(receipt => receipt.index)
-    failures.sort_by(failure => failure.index)
-    Outcomes { receipts, failures }
+    Outcomes.new(outcomes)
   }
 }
