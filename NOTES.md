@@ -3,19 +3,10 @@
 ## Open questions about the spec
 - **When is an alarm lone, with three or more archives?** The rule speaks of "either archive". For
   now the records so far count as one archive, each at its earliest time, and the new archive is the
-  other. So a nearby copy of the body in any earlier archive ends an alarm's precedence.
-- **What does an archive look like?** The spec gives no format. For now it's one copy per line, an
-  RFC 3339 relay time and then the body.
-- **Is a "source" an archive or a sensor?** It's taken to be an archive, as in the spec's sentence
-  on order. So two events that reach two relays in opposite orders can't both be matched there, even
-  if different sensors sent them.
-- **What is a delay measured from?** A copy doesn't say when the sensor sent it, so a delay counts
-  from the event's earliest relay time.
-- **Which copies match when the rules allow several choices?** As many as can, and then the closest
-  in time. If a body repeats within the window, that may not be what really happened.
-- **May one late copy split many events, with three or more archives?** It can now, since a match
-  is never undone. If that copy is matched, those that overtook it can't be: 999 of them, in an
-  input built to show it. The alternative is a slower search that revisits its matches.
+  other. So another record with that body nearby, from any archive, ends an alarm's precedence.
+- **Should a lone alarm outrank bodies that aren't crowded?** It doesn't, since it never did, and
+  archives with no crowded body have to keep their records. So a sensor that's stuck for too few
+  copies to be crowded in the later archive, by name, can still hide one.
 
 ## Rules that must always hold
 1. Every copy is in exactly one output record.
@@ -31,6 +22,12 @@
 8. If copies that were read go missing before matching, the run never succeeds.
 
 ## Other rules that a user would notice
+- An archive has one copy on each line: an RFC 3339 relay time, and then the body.
+- A source is an archive. So two events that reach two relays in opposite orders can't both be
+  matched there, even if different sensors sent them.
+- A delay counts from the event's earliest copy.
+- When the rules allow several choices, the most matches win, and then the closest in time. If a
+  body repeats within the window, that may not be what really happened.
 - `--window` has no default, and is a whole number of microseconds. Two copies that are exactly the
   window apart can match.
 - Two copies in one archive never match each other, even if they're identical.
@@ -42,8 +39,8 @@
 - Times count to the nanosecond, and are printed as the archive spells them. Further digits are
   ignored, and a leap second counts as the second after it.
 - Archives are matched one at a time, in the order of their names, and a match is never undone. So
-  with three or more, the result may not have the fewest records possible, and renaming an archive
-  can change a close call.
+  with three or more, one late copy can split the events that overtook it, the result may not have
+  the fewest records possible, and renaming an archive can change a close call.
 - A body is *crowded* in an archive if it comes more than a limit of times within twice the window.
   The limit is 4,000,000 divided by the number of records so far, and at least 32. Each record of a
   crowded body weighs only the copies that are next in turn, around the closest in time, or lined up

@@ -43,7 +43,7 @@ are printed.
 Every copy is held in memory. On four cores, two million copies in 8 archives take about 3 s and
 500 MB. The time grows with copies times archives, so a million in 200 archives take about 15 s.
 Bodies that repeat often within the window cost more: two million in 2 archives take about 9 s and
-1.2 GB.
+1.6 GB.
 
 ## What's proved
 For archives of any size, in a run that doesn't panic or run out of memory:
@@ -79,7 +79,9 @@ The command panics, before it prints a record, if one of these fails:
 - Which matches are chosen. For two archives without a crowded body (see NOTES.md), no other choice
   has more matches, or as many with less delay. With crowded bodies, relays that carry every event
   in order give one record for each, and two relays with outages or a few lost copies give no more
-  records than events. NOTES.md says where the choice can be poor.
+  records than events. On drawn streams of three heartbeats and 1% alarms, two or four relays that
+  each lose 2% give within 1% of the true count. A stuck sensor that's crowded hides no lone alarm.
+  NOTES.md says where the choice can be poor.
 - That archives are taken in order of name, and that records with the same earliest time are in the
   order of their first archive and line.
 - That the readers' speed and the order of the arguments don't change the output, and that a failed
