@@ -1,30 +1,40 @@
 # Notes
 
 ## Open questions about the spec
-- **When is an alarm lone, with three or more archives?** The rule speaks of "either archive". For
-  now the records so far count as one archive, each at its earliest time, and the new archive is the
-  other. So another record with that body nearby, from any archive, ends an alarm's precedence.
-- **Should a lone alarm outrank bodies that aren't crowded?** It doesn't, since it never did, and
-  archives with no crowded body have to keep their records. So a sensor that's stuck for too few
-  copies to be crowded in the later archive, by name, can still hide one.
+None.
 
 ## Rules that must always hold
 1. Every copy is in exactly one output record.
 2. Copies with different bodies are never reported as one event.
-3. No two copies of an event are further apart in time than the forwarding window.
-4. Matches never cross: if one copy precedes another in one archive, their matches in any other
-   archive keep that order.
+3. No two copies of an event are further apart in time than the forwarding window, which is their
+   sensor's own if `--window-for` gives it one.
+4. Matches never cross a source's order: if one copy precedes another in one source, their matches
+   in any other archive keep that order. A source is an archive, or with `--sensor`, one sensor in
+   one archive.
 5. No event is split without cause: two records are never left apart if rules 2 to 4 would let them
    be one.
 6. The same archives give the same records and warnings, whichever reader is faster and in whatever
    order they're named.
 7. If an archive can't be read in full, the command fails and prints no records.
 8. If copies that were read go missing before matching, the run never succeeds.
+9. No sensor affects another. Apart from `"sensor"`, its records are just those of a run without
+   `--sensor`, with its window, in which every other sensor's lines are blank.
 
 ## Other rules that a user would notice
 - An archive has one copy on each line: an RFC 3339 relay time, and then the body.
-- A source is an archive. So two events that reach two relays in opposite orders can't both be
-  matched there, even if different sensors sent them.
+- Without `--sensor`, two events that reach two relays in opposite orders can't both be matched
+  there, even if different sensors sent them.
+- With `--sensor`, each rule here on matching applies to each sensor by itself, with its own window
+  and its own count of records. The rules on the order of records apply to all of them together.
+- Only spaces and tabs separate a body's words. A key is looked for only at the start of a word, and
+  if the first such word has nothing after the key, the copy has no sensor.
+- A FIELD that's a number is just digits, may have leading zeros, and has no upper limit. If
+  `--sensor` is repeated, the last one counts, as with `--window`.
+- A NAME is everything before the last `=`. Giving one twice is a wrong command line, even with the
+  same TIME. So are an empty NAME, and `--window-for` without `--sensor`.
+- After the cut-off warnings come those for archives with copies that have no sensor, in order of
+  name, and then those for each NAME that no copy has, in byte order. None changes the exit code,
+  or is given in a run that exits with 1 or 2.
 - A delay counts from the event's earliest copy.
 - When the rules allow several choices, the most matches win, and then the closest in time. If a
   body repeats within the window, that may not be what really happened.
@@ -45,12 +55,16 @@
   The limit is 4,000,000 divided by the number of records so far, and at least 32. Each record of a
   crowded body weighs only the copies that are next in turn, around the closest in time, or lined up
   by a run of 24 bodies that the archive has just once, or by the best matches of the uncrowded
-  bodies. If eight rounds don't finish that, each record takes the next copy that it can. The eight
+  bodies. If eight rounds don't finish that, each record takes the next copy that it can. The nine
   rules still hold, but many more copies may be left unmatched if a relay's clock runs backward, or
   if its delay spans many repeats and it loses a fifth of its copies.
 - Being rare earns a body no precedence over a crowded one, with one exception. A *lone alarm* is
   two copies that could match, where neither has another copy of its body within twice the window in
-  its own archive. It outranks any number of crowded matches, but not those of other bodies.
+  its own archive. It outranks any number of crowded matches, but not those of other bodies. So
+  a sensor that's stuck for too few copies to be crowded in the later archive, by name, can hide one.
+- With three or more archives, the records so far count as one archive, each at its earliest time,
+  and the new archive is the other. So another record with an alarm's body nearby, from any archive,
+  means that the alarm isn't lone.
 - Records with the same earliest time are in the order of their first archive's name, and then its
   lines. A record's copies are in order of delay, and then of name.
 - `delay_ms` is a 64-bit float, so a delay of months may be rounded. The order uses the exact one.
