@@ -67,3 +67,13 @@ pub fn lone_pairs(first: [RelayCopy], second: [RelayCopy], window: i128) -> List
 
   pairs
 }
+
+// `field` is what follows `--sensor`.
+pub fn sensor_of(field: Str, body: Str) -> Text? {
+  spaced = body.replace("\t", " ")
+  words = spaced.split(' ').filter(word => word != "")
+  if field.to_int() is some(number) { return Text(try words.get(number - 1)) }
+
+  name = (try words.first_where(word => word.starts_with(field))).trim_prefix(field)
+  if name == "" { none } else { Text(name) }
+}
