@@ -2,6 +2,7 @@
 import ./archive { RelayCopy }
 import ./grouping { Grouping }
 import ./rulebook { Sighting }
+import ./tracks { Track }
 
 // Builds an archive from words such as "a@3", which is the body "a" at time 3.
 pub fn copies_of(words: Str) -> List<RelayCopy> {
@@ -26,6 +27,13 @@ pub fn sightings(grouping: Grouping) -> List<List<Sighting>> {
   }
 
   records
+}
+
+// The same for one sensor, with the archives numbered as they are for all of them.
+pub fn sightings_in(track: Track) -> List<List<Sighting>> {
+  sightings(track.grouping).map(record => {
+    record.map(each => Sighting { ..each, archive: track.indexes[each.archive] })
+  })
 }
 
 // A generated copy. It has few bodies and times, so that they often repeat, tie and go backward.

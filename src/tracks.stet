@@ -1,0 +1,63 @@
+// Matches each sensor on its own. A track is one sensor's grouping, and is given no other's copies.
+import ./archive { RelayCopy }
+import ./grouping { Grouping, Window }
+import ./search
+import ./sensors { Settings }
+import ./splitting
+
+// The grouping has only the archives that carried the sensor, since there may be many that didn't.
+// `indexes` has the index of each among all the archives.
+pub type Track { pub readonly grouping: Grouping, pub readonly indexes: List<Size> = [] }
+  claim @indexes.size == @grouping.archives.size
+  // No event is split among the archives that are matched so far.
+  claim splitting.has_no_split(@grouping)
+
+fn Track.new(window: Window) -> Track { Track { grouping: Grouping.new(window) } }
+
+fn Track.add(edit self, index: Size, take copies: List<RelayCopy>) {
+  so_far = replace(edit @grouping, Grouping.new(@grouping.window))
+  @grouping = search.add_archive(so_far, copies)
+  @indexes.push(index)
+}
+
+pub type Tracks {
+  pub readonly settings: Settings,
+  pub readonly archive_count: Size = 0,
+  pub readonly by_sensor: Map<Text?, Track> = Map(),
+}
+
+pub fn Tracks.new(take settings: Settings) -> Tracks { Tracks { settings } }
+
+// Returns each sensor's copies, in the archive's order.
+fn shares_of(settings: Settings, take copies: List<RelayCopy>) -> Map<Text?, List<RelayCopy>> {
+  var shares = Map<Text?, List<RelayCopy>>()
+  for each in take copies {
+    sensor: Text? = settings.sensor_of(each.body)
+    shares.get_or_insert(sensor, []).push(each)
+  }
+
+  shares
+}
+
+// Matches the next archive.
+pub fn Tracks.add_archive(edit self, take copies: List<RelayCopy>) {
+  for (sensor, share) in take shares_of(@settings, copies).into_list() {
+    window = @settings.window_of(sensor)
+    @by_sensor.get_or_insert(sensor, Track.new(window)).add(@archive_count, share)
+  }
+
+  @archive_count += 1
+}
+
+// Returns the line of each copy that's held, in order, for each archive.
+pub fn Tracks.lines(self) -> List<List<Int>> {
+  var lines = List.filled(@archive_count, List<Int>())
+  for _, track in @by_sensor {
+    for at, archive in track.grouping.archives {
+      lines[track.indexes[at]].append(archive.copies.map(each => each.line))
+    }
+  }
+
+  for edit held in lines { held.sort() }
+  lines
+}
