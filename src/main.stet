@@ -4,10 +4,10 @@
 import cli
 import io
 import system
-import ./grouping { Window }
 import ./matcher { Matcher }
 import ./readers
 import ./report
+import ./sensors { Settings }
 import ./splitting
 
 const exit_bad_line: u8 = 1
@@ -70,20 +70,21 @@ fn warn_if_unended(receipt: readers.Receipt, relays: [Text]) {
 
 fn main() -> u8 {
   // The records are those for the window on the command line, to the nanosecond.
-  claim before report.print(grouping, _) {
+  claim before report.print(tracks, _) {
     any cli.read<Options>(_, _, _, _, _) returned given {
-      grouping.window == given.window.micros() * 1000
+      every _, track in tracks.by_sensor { track.grouping.window == given.window.micros() * 1000 }
     }
   }
 
-  // No two of them could be one.
-  claim before report.print(grouping, _) { splitting.has_no_split(grouping) }
+  // No two of a sensor's records could be one.
+  claim before report.print(tracks, _) {
+    every _, track in tracks.by_sensor { splitting.has_no_split(track.grouping) }
+  }
 
   // They have every copy that a reader parsed, whatever happened on the way to the matcher.
-  claim before report.print(grouping, _) {
+  claim before report.print(tracks, _) {
     last readers.read_all returned reads and every receipt in reads.receipts {
-      grouping.archives.get(receipt.index) is some(matched)
-        and matched.copies.map(each => each.line) == receipt.lines
+      tracks.lines().get(receipt.index) is some(matched) and matched == receipt.lines
     }
   }
 
@@ -108,7 +109,7 @@ fn main() -> u8 {
     return complain(exit_bad_argument, "{first} and {second} are the same archive")
   }
 
-  var matcher = Matcher.new(i128(options.window.micros()) * 1000)
+  var matcher = Matcher.new(Settings { window: i128(options.window.micros()) * 1000 })
   outcomes = readers.read_all(files.map(file => file.path()), delivery => matcher.receive(delivery))
   if outcomes.failures.map(failure => report_failure(failure, relays)).max() is some(exit_code) {
     prove exit_code != 0
@@ -118,12 +119,12 @@ fn main() -> u8 {
   // A failed lookup is usually reported by that archive's reader, along with the other failures.
   if repeat is :unknown(e) { return complain(exit_bad_argument, e.unquoted()) }
 
-  if not outcomes.receipts.all(receipt => matcher.has_matched(receipt)) {
+  if not matcher.has_matched(outcomes.receipts) {
     panic("copies went missing between a reader and the matcher")
   }
 
   for receipt in outcomes.receipts { warn_if_unended(receipt, relays) }
-  report.print(matcher.grouping, relays) catch e {
+  report.print(matcher.tracks, relays) catch e {
     return complain(exit_output_lost, "the output is incomplete: {e.unquoted()}")
   }
 

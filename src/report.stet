@@ -1,11 +1,11 @@
 // The output, which is one line of JSON for each record.
 import io
 import json { Json }
-import ./archive { RelayCopy }
+import ./archive { RelayCopy, RelayTime }
 import ./grouping { Grouping }
-import ./timeline
+import ./tracks { Track, Tracks }
 
-// Where to find a copy.
+// Where to find a copy in its grouping.
 data Member { archive: Size, position: Size }
 
 type Kind = event | unmatched
@@ -85,24 +85,27 @@ fn fastest_first(grouping: Grouping, members: [Member]) -> List<Member> {
   members.sorted_by(member => copy_of(grouping, member).time)
 }
 
-fn line_for(grouping: Grouping, relays: [Text], id: Size, members: [Member]) -> Line {
-  claim result.body == grouping.records[id].body
+fn line_for(track: Track, relays: [Text], id: Size, members: [Member]) -> Line {
+  claim result.body == track.grouping.records[id].body
   claim (result.kind == :event) == (members.size >= 2)
   claim result.copies.size == members.size
   claim every at, member in members {
     carrier = result.copies[at]
-    original = grouping.archives[member.archive].copies[member.position]
-    carrier.relay == relays[member.archive]
+    original = track.grouping.archives[member.archive].copies[member.position]
+    carrier.relay == relays[track.indexes[member.archive]]
       and carrier.line == original.line
       and carrier.time == original.stamp
-      and identical(carrier.delay_ms, F64(original.time - grouping.records[id].earliest) / 1e6)
+      and identical(
+        carrier.delay_ms,
+        F64(original.time - track.grouping.records[id].earliest) / 1e6,
+      )
   }
 
-  record = grouping.records[id]
+  record = track.grouping.records[id]
   copies = members.map(member => {
-    relayed = copy_of(grouping, member)
+    relayed = copy_of(track.grouping, member)
     Carrier {
-      relay: relays[member.archive],
+      relay: relays[track.indexes[member.archive]],
       line: relayed.line,
       time: relayed.stamp,
       delay_ms: F64(relayed.time - record.earliest) / nanos_per_ms,
@@ -112,25 +115,56 @@ fn line_for(grouping: Grouping, relays: [Text], id: Size, members: [Member]) -> 
   Line { kind: if members.size > 1 { :event } else { :unmatched }, body: record.body, copies }
 }
 
+// A record to print. `track` is a position in `by_sensor`, and the first three fields give the
+// order.
+data Entry { earliest: RelayTime, first_archive: Size, first_line: Int, track: Size, id: Size }
+
+// Returns the members of each record of each track.
+fn members_by_track(tracks: Tracks) -> List<List<List<Member>>> {
+  tracks.by_sensor.map((_, track) => members_by_record(track.grouping))
+}
+
+// Returns all the sensors' records, by earliest time, and then by their first archive and its line.
+fn in_order(tracks: Tracks, members: [List<List<Member>>]) -> List<Entry> {
+  var entries = List<Entry>()
+  for position in 0..tracks.by_sensor.size {
+    track = tracks.by_sensor.value_at(position)
+    for id, record in track.grouping.records {
+      first = members[position][id][0]
+      entries.push(Entry {
+        earliest: record.earliest,
+        first_archive: track.indexes[first.archive],
+        first_line: copy_of(track.grouping, first).line,
+        track: position,
+        id,
+      })
+    }
+  }
+
+  entries.sort_by(entry => (entry.earliest, entry.first_archive, entry.first_line))
+  entries
+}
+
+fn text_for(tracks: Tracks, relays: [Text], members: [List<List<Member>>], entry: Entry) -> Text {
+  track = tracks.by_sensor.value_at(entry.track)
+  carriers = fastest_first(track.grouping, members[entry.track][entry.id])
+  "{json.encode(line_for(track, relays, entry.id, carriers))}\n"
+}
+
 // Prints a line for each record, earliest first. `relays` has the name of each archive.
-pub fn print(grouping: Grouping, relays: [Text]) {
-  require relays.size == grouping.archives.size  // No archive was lost on its way to the matcher.
+pub fn print(tracks: Tracks, relays: [Text]) {
+  require relays.size == tracks.archive_count  // No archive was lost on its way to the matcher.
 
   // No record is skipped or repeated, and nothing else is printed.
   claim if succeeds {
-    listed = members_by_record(grouping)
-    io.printed() == timeline.by_time(grouping).flat_map(id => {
-      "{json.encode(line_for(grouping, relays, id, fastest_first(grouping, listed[id])))}\n".bytes
-    })
+    listed = members_by_track(tracks)
+    io.printed()
+      == in_order(tracks, listed).flat_map(entry => text_for(tracks, relays, listed, entry).bytes)
   }
 
-  members = members_by_record(grouping)
-  order = timeline.by_time(grouping)
-  io.with_stdout(
-    add => for id in order {
-      add("{json.encode(line_for(grouping, relays, id, fastest_first(grouping, members[id])))}\n")
-    }
-  )
+  members = members_by_track(tracks)
+  order = in_order(tracks, members)
+  io.with_stdout(add => for entry in order { add(text_for(tracks, relays, members, entry)) })
 }
 
 // No record is printed without a copy, and its delays count from the one that's printed first.

@@ -1,13 +1,13 @@
 import system { FakeStdout }
 import ./samples { copies_of }
-import ./search
+import ./sensors { Field, Settings }
 
 with Stdout = FakeStdout {}
 
-fn lines_of(north: Str, south: Str) -> List<Text> {
-  var grouping = Grouping.new(5_000_000)
-  for words in [north, south] { grouping = search.add_archive(grouping, copies_of(words)) }
-  print(grouping, ["north", "south"])
+fn lines_of(north: Str, south: Str, field: Field? = none) -> List<Text> {
+  var tracks = Tracks.new(Settings { window: 5_000_000, field })
+  for words in [north, south] { tracks.add_archive(copies_of(words)) }
+  print(tracks, ["north", "south"])
   Stdout.out.utf8_lossy().lines().map(line => Text(line))
 }
 
@@ -26,7 +26,7 @@ test "an unmatched copy has a record of its own, and its body is escaped" {
 }
 
 test "records come in order of their earliest time, and ties by archive and line" {
-  lines = lines_of("d@5 c@5 a@9", "e@5 a@1 b@2")
+  lines = lines_of("d@5 c@5 a@9", "e@5 a@1 b@2", each(none, some(Field.word(1))))
   expect lines.map(line => json.decode<Line>(line).body) == ["a", "b", "d", "c", "e"]
 }
 

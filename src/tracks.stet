@@ -26,6 +26,17 @@ pub type Tracks {
   pub readonly by_sensor: Map<Text?, Track> = Map(),
 }
 
+// The sensor's copies in the archive with this index.
+pub spec fn Tracks.held(self, index: Size, sensor: Text?) -> [RelayCopy] {
+  track = @by_sensor.get(sensor) else return []
+  at = track.indexes.find(index) else return []
+  track.grouping.archives[at].copies
+}
+
+pub spec fn sent_by(settings: Settings, sensor: Text?, copies: [RelayCopy]) -> [RelayCopy] {
+  copies.filter(each => settings.sensor_of(each.body) == sensor)
+}
+
 pub fn Tracks.new(take settings: Settings) -> Tracks { Tracks { settings } }
 
 // Returns each sensor's copies, in the archive's order.
