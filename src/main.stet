@@ -1,4 +1,4 @@
-// relay-dedup --window TIME ARCHIVE...
+// relay-dedup --window TIME [--sensor FIELD] ARCHIVE...
 //
 // Groups the copies in relay archives into events, and prints one line of JSON for each.
 import cli
@@ -7,7 +7,7 @@ import system
 import ./matcher { Matcher }
 import ./readers
 import ./report
-import ./sensors { Settings }
+import ./sensors { Field, Settings }
 import ./splitting
 
 const exit_bad_line: u8 = 1
@@ -21,10 +21,31 @@ type Archives = List<cli.File> where it.size > 0
 // Each line of an archive is an RFC 3339 relay time, a space and a body.
 data Options {
   window: WindowOption,  // how far apart the copies of an event can be, such as 5s or 250ms
-  archives: Archives,    // one for each relay
+  // match each sensor on its own, named by a word's number or a key such as id=
+  sensor: cli.AnyText?,
+  archives: Archives,  // one for each relay
 }
 
-Options is cli.Cli { window as "-w --window TIME", archives as "ARCHIVE" }
+Options is cli.Cli {
+  window as "-w --window TIME", sensor as "--sensor FIELD", archives as "ARCHIVE"
+}
+
+data WrongOption { message: Text }
+
+// An argument escapes any bytes that aren't UTF-8, and some characters too, which a body doesn't.
+fn as_typed(argument: Str) -> List<u8> { system.raw_name_bytes(argument) }
+
+fn parse_field(text: Str) -> Field {
+  Field.parse(as_typed(text)) else fail WrongOption {
+    message: "--sensor has to be a word's number, from 1, or a key with no spaces, such as id=",
+  }
+}
+
+fn settings_from(options: Options) -> Settings {
+  var settings = Settings { window: i128(options.window.micros()) * 1000 }
+  if options.sensor is some(field) { settings.field = parse_field(field.text()) }
+  settings
+}
 
 fn complain(exit_code: u8, message: Str) -> u8 {
   io.report(exit_code, "relay-dedup: {system.unquoted_line(message)}")
@@ -100,6 +121,7 @@ fn main() -> u8 {
   claim if cli.read<Options> returned _ { (result == 0) == (report.print returned _) }
 
   options = cli.read<Options>("relay-dedup") catch e { return cli.report(e) }
+  settings = settings_from(options) catch e { return complain(exit_bad_argument, e.message) }
 
   // The order of the archives can decide between possible matches, so it's always by name.
   files = options.archives.sorted_by(file => file.text())
@@ -109,7 +131,7 @@ fn main() -> u8 {
     return complain(exit_bad_argument, "{first} and {second} are the same archive")
   }
 
-  var matcher = Matcher.new(Settings { window: i128(options.window.micros()) * 1000 })
+  var matcher = Matcher.new(settings)
   outcomes = readers.read_all(files.map(file => file.path()), delivery => matcher.receive(delivery))
   if outcomes.failures.map(failure => report_failure(failure, relays)).max() is some(exit_code) {
     prove exit_code != 0

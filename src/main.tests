@@ -245,6 +245,10 @@ table Mistake | arguments: Str              | message: Str {
   too_fine    | "-w 1500ns north"           | "--window has to be a length of time"
   no_archive  | "-w 1s"                     | "ARCHIVE"
   repeated    | "-w 1s north south ./north" | "./north and north are the same archive"
+  bare_key    | "-w 1s --sensor id north"   | "--sensor has to be a word's number"
+  word_zero   | "-w 1s --sensor 0 north"    | "--sensor has to be a word's number"
+  empty_field | "-w 1s --sensor '' north"   | "--sensor has to be a word's number"
+  no_field    | "-w 1s north --sensor"      | "--sensor needs a value"
 }
 
 test "a wrong command line is refused" with scenarios {
@@ -362,5 +366,98 @@ test "what's printed keeps every rule" (drawn: List<Drawn>, window: Digit) with 
     expect not rulebook.has_crossing(records)
     expect not rulebook.has_split_event(records, window)
     expect rulebook.is_in_order(records)
+  })
+}
+
+fn lines_of(lines: [Text]) -> Text { lines.map(line => "{line}\n").join("") }
+
+test "matches of different sensors may cross, but not those of one" with scenarios {
+  stdout = lines_of([
+    `{"kind":"unmatched","sensor":"gauge-7","body":"gauge-7 level=3.1","copies":[`
+      + `{"relay":"north.log","line":1,"time":"2027-01-07T08:00:00Z","delay_ms":0}]}`,
+    `{"kind":"event","sensor":"gauge-7","body":"gauge-7 level=3.2","copies":[`
+      + `{"relay":"north.log","line":2,"time":"2027-01-07T08:00:00.1Z","delay_ms":0},`
+      + `{"relay":"south.log","line":2,"time":"2027-01-07T08:00:00.2Z","delay_ms":100}]}`,
+    `{"kind":"event","sensor":"gate-2","body":"gate-2 open","copies":[`
+      + `{"relay":"north.log","line":3,"time":"2027-01-07T08:00:00.15Z","delay_ms":0},`
+      + `{"relay":"south.log","line":1,"time":"2027-01-07T08:00:00.16Z","delay_ms":10}]}`,
+    `{"kind":"unmatched","sensor":"gauge-7","body":"gauge-7 level=3.1","copies":[`
+      + `{"relay":"south.log","line":3,"time":"2027-01-07T08:00:00.3Z","delay_ms":0}]}`,
+  ])
+  with_tool(() => {
+    write_file("north.log", lines_of([
+      "2027-01-07T08:00:00Z gauge-7 level=3.1",
+      "2027-01-07T08:00:00.1Z gauge-7 level=3.2",
+      "2027-01-07T08:00:00.15Z gate-2 open",
+    ]))
+    write_file("south.log", lines_of([
+      "2027-01-07T08:00:00.16Z gate-2 open",
+      "2027-01-07T08:00:00.2Z gauge-7 level=3.2",
+      "2027-01-07T08:00:00.3Z gauge-7 level=3.1",
+    ]))
+    result = run_command("--window 5000ms --sensor 1 north.log south.log")
+    expect result == CommandResult { stdout }
+  })
+}
+
+test "a key names the sensor by the first word that begins with it" with scenarios {
+  stdout = lines_of([
+    `{"kind":"event","sensor":"a7","body":"grid=4 id=a7 level=3","copies":[`
+      + `{"relay":"north.log","line":1,"time":"2027-01-07T08:00:00Z","delay_ms":0},`
+      + `{"relay":"south.log","line":5,"time":"2027-01-07T08:00:00.06Z","delay_ms":60}]}`,
+    `{"kind":"event","sensor":"g2","body":"open\tid=g2 id=a7","copies":[`
+      + `{"relay":"north.log","line":2,"time":"2027-01-07T08:00:00.01Z","delay_ms":0},`
+      + `{"relay":"south.log","line":1,"time":"2027-01-07T08:00:00.03Z","delay_ms":20}]}`,
+    `{"kind":"event","sensor":null,"body":"id= id=a7 reboot","copies":[`
+      + `{"relay":"north.log","line":3,"time":"2027-01-07T08:00:00.02Z","delay_ms":0},`
+      + `{"relay":"south.log","line":4,"time":"2027-01-07T08:00:00.05Z","delay_ms":30}]}`,
+    `{"kind":"unmatched","sensor":null,"body":"link up","copies":[`
+      + `{"relay":"south.log","line":3,"time":"2027-01-07T08:00:00.04Z","delay_ms":0}]}`,
+  ])
+  with_tool(() => {
+    write_file("north.log", lines_of([
+      "2027-01-07T08:00:00Z grid=4 id=a7 level=3",
+      "2027-01-07T08:00:00.01Z open\tid=g2 id=a7",
+      "2027-01-07T08:00:00.02Z id= id=a7 reboot",
+    ]))
+    write_file("south.log", lines_of([
+      "2027-01-07T08:00:00.03Z open\tid=g2 id=a7",
+      "",
+      "2027-01-07T08:00:00.04Z link up",
+      "2027-01-07T08:00:00.05Z id= id=a7 reboot",
+      "2027-01-07T08:00:00.06Z grid=4 id=a7 level=3",
+    ]))
+    result = run_command("--window 5000ms --sensor id= north.log south.log")
+    expect result == CommandResult { stdout }
+  })
+}
+
+test "words are counted across runs of blanks, and copies with no sensor keep one order"
+    with scenarios {
+  stdout = lines_of([
+    `{"kind":"event","sensor":"null","body":" v1 \t null ok","copies":[`
+      + `{"relay":"north.log","line":1,"time":"2027-01-07T08:00:00Z","delay_ms":0},`
+      + `{"relay":"south.log","line":3,"time":"2027-01-07T08:00:00.5Z","delay_ms":500}]}`,
+    `{"kind":"unmatched","sensor":null,"body":"boot","copies":[`
+      + `{"relay":"north.log","line":2,"time":"2027-01-07T08:00:00.1Z","delay_ms":0}]}`,
+    `{"kind":"event","sensor":null,"body":"sync","copies":[`
+      + `{"relay":"north.log","line":3,"time":"2027-01-07T08:00:00.2Z","delay_ms":0},`
+      + `{"relay":"south.log","line":1,"time":"2027-01-07T08:00:00.25Z","delay_ms":50}]}`,
+    `{"kind":"unmatched","sensor":null,"body":"boot","copies":[`
+      + `{"relay":"south.log","line":2,"time":"2027-01-07T08:00:00.4Z","delay_ms":0}]}`,
+  ])
+  with_tool(() => {
+    write_file("north.log", lines_of([
+      "2027-01-07T08:00:00Z  v1 \t null ok",
+      "2027-01-07T08:00:00.1Z boot",
+      "2027-01-07T08:00:00.2Z sync",
+    ]))
+    write_file("south.log", lines_of([
+      "2027-01-07T08:00:00.25Z sync",
+      "2027-01-07T08:00:00.4Z boot",
+      "2027-01-07T08:00:00.5Z  v1 \t null ok",
+    ]))
+    result = run_command("--window 5000ms --sensor 2 north.log south.log")
+    expect result == CommandResult { stdout }
   })
 }

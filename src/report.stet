@@ -10,7 +10,9 @@ data Member { archive: Size, position: Size }
 
 type Kind = event | unmatched
 data Carrier { relay: Text, line: Int, time: Text, delay_ms: F64 }
-data Line is Json { kind: Kind, body: Text, copies: List<Carrier> }
+
+// `sensor` is left out unless sensors are told apart, and is null for the nameless one.
+data Line is Json { kind: Kind, sensor: Text??, body: Text, copies: List<Carrier> }
 
 const nanos_per_ms = 1e6
 
@@ -85,7 +87,14 @@ fn fastest_first(grouping: Grouping, members: [Member]) -> List<Member> {
   members.sorted_by(member => copy_of(grouping, member).time)
 }
 
-fn line_for(track: Track, relays: [Text], id: Size, members: [Member]) -> Line {
+fn line_for(
+  track: Track,
+  take sensor: Text??,
+  relays: [Text],
+  id: Size,
+  members: [Member],
+) -> Line {
+  claim result.sensor == old sensor
   claim result.body == track.grouping.records[id].body
   claim (result.kind == :event) == (members.size >= 2)
   claim result.copies.size == members.size
@@ -112,7 +121,8 @@ fn line_for(track: Track, relays: [Text], id: Size, members: [Member]) -> Line {
     }
   })
 
-  Line { kind: if members.size > 1 { :event } else { :unmatched }, body: record.body, copies }
+  kind: Kind = if members.size > 1 { :event } else { :unmatched }
+  Line { kind, sensor, body: record.body, copies }
 }
 
 // A record to print. `track` is a position in `by_sensor`, and the first three fields give the
@@ -147,8 +157,14 @@ fn in_order(tracks: Tracks, members: [List<List<Member>>]) -> List<Entry> {
 
 fn text_for(tracks: Tracks, relays: [Text], members: [List<List<Member>>], entry: Entry) -> Text {
   track = tracks.by_sensor.value_at(entry.track)
+  sensor: Text?? = if tracks.settings.field is none {
+    none
+  } else {
+    some(tracks.by_sensor.key_at(entry.track))
+  }
+
   carriers = fastest_first(track.grouping, members[entry.track][entry.id])
-  "{json.encode(line_for(track, relays, entry.id, carriers))}\n"
+  "{json.encode(line_for(track, sensor, relays, entry.id, carriers))}\n"
 }
 
 // Prints a line for each record, earliest first. `relays` has the name of each archive.
