@@ -1,9 +1,10 @@
-// relay-dedup --window TIME [--sensor FIELD] ARCHIVE...
+// relay-dedup --window TIME [--sensor FIELD [--window-for NAME=TIME]...] ARCHIVE...
 //
 // Groups the copies in relay archives into events, and prints one line of JSON for each.
 import cli
 import io
 import system
+import ./grouping { Window }
 import ./matcher { Matcher }
 import ./readers
 import ./report
@@ -23,12 +24,19 @@ data Options {
   window: WindowOption,  // how far apart the copies of an event can be, such as 5s or 250ms
   // match each sensor on its own, named by a word's number or a key such as id=
   sensor: cli.AnyText?,
-  archives: Archives,  // one for each relay
+  window_for: List<cli.AnyText>,  // give one sensor its own window
+  archives: Archives,             // one for each relay
 }
 
 Options is cli.Cli {
-  window as "-w --window TIME", sensor as "--sensor FIELD", archives as "ARCHIVE"
+  window as "-w --window TIME",
+  sensor as "--sensor FIELD",
+  window_for as "--window-for NAME=TIME",
+  archives as "ARCHIVE"
 }
+
+// A sensor's TIME goes through the same parser as --window's, so that they accept the same.
+data LoneWindow is cli.Cli { window: WindowOption }
 
 data WrongOption { message: Text }
 
@@ -41,9 +49,42 @@ fn parse_field(text: Str) -> Field {
   }
 }
 
+fn in_nanos(window: WindowOption) -> Window { i128(window.micros()) * 1000 }
+
+// Splits NAME=TIME.
+fn parse_own_window(text: Str) -> (Str, Window) {
+  (name, some(time)) = text.cut_last('=')
+    else fail WrongOption { message: "--window-for {text}: TIME is missing from NAME=TIME" }
+
+  if name.is_empty() {
+    fail WrongOption { message: "--window-for {text}: NAME is empty" }
+  }
+
+  parsed = cli.parse<LoneWindow>("relay-dedup", ["--window={time}"]) catch _ {
+    fail WrongOption {
+      message: "--window-for {text}: TIME has to be a length of time, such as 250ms, from 0s up",
+    }
+  }
+
+  (name, in_nanos(parsed.window))
+}
+
 fn settings_from(options: Options) -> Settings {
-  var settings = Settings { window: i128(options.window.micros()) * 1000 }
-  if options.sensor is some(field) { settings.field = parse_field(field.text()) }
+  var settings = Settings { window: in_nanos(options.window) }
+  if options.sensor is some(field) {
+    settings.field = parse_field(field.text())
+  } else if not options.window_for.is_empty() {
+    fail WrongOption { message: "--window-for needs --sensor" }
+  }
+
+  for argument in options.window_for {
+    text = argument.text()
+    (name, window) = parse_own_window(text)
+    if settings.own_windows.put(as_typed(name), window) is not none {
+      fail WrongOption { message: "--window-for names the sensor {name} twice" }
+    }
+  }
+
   settings
 }
 

@@ -461,3 +461,165 @@ test "words are counted across runs of blanks, and copies with no sensor keep on
     expect result == CommandResult { stdout }
   })
 }
+
+test "a sensor's own window may be narrower or wider" with scenarios {
+  stdout = lines_of([
+    `{"kind":"unmatched","sensor":"pump","body":"pump ok","copies":[`
+      + `{"relay":"north.log","line":1,"time":"2027-01-07T08:00:00Z","delay_ms":0}]}`,
+    `{"kind":"event","sensor":"buoy","body":"buoy wave=2","copies":[`
+      + `{"relay":"north.log","line":2,"time":"2027-01-07T08:00:00.5Z","delay_ms":0},`
+      + `{"relay":"south.log","line":4,"time":"2027-01-07T08:00:30.5Z","delay_ms":30000}]}`,
+    `{"kind":"unmatched","sensor":"gate","body":"gate open","copies":[`
+      + `{"relay":"north.log","line":3,"time":"2027-01-07T08:00:00.6Z","delay_ms":0}]}`,
+    `{"kind":"event","sensor":"pump","body":"pump ok","copies":[`
+      + `{"relay":"north.log","line":4,"time":"2027-01-07T08:00:01Z","delay_ms":0},`
+      + `{"relay":"south.log","line":1,"time":"2027-01-07T08:00:01.1Z","delay_ms":100}]}`,
+    `{"kind":"unmatched","sensor":"pump","body":"pump ok","copies":[`
+      + `{"relay":"south.log","line":2,"time":"2027-01-07T08:00:02.1Z","delay_ms":0}]}`,
+    `{"kind":"unmatched","sensor":"gate","body":"gate open","copies":[`
+      + `{"relay":"south.log","line":3,"time":"2027-01-07T08:00:05.601Z","delay_ms":0}]}`,
+  ])
+  with_tool(() => {
+    write_file("north.log", lines_of([
+      "2027-01-07T08:00:00Z pump ok",
+      "2027-01-07T08:00:00.5Z buoy wave=2",
+      "2027-01-07T08:00:00.6Z gate open",
+      "2027-01-07T08:00:01Z pump ok",
+    ]))
+    write_file("south.log", lines_of([
+      "2027-01-07T08:00:01.1Z pump ok",
+      "2027-01-07T08:00:02.1Z pump ok",
+      "2027-01-07T08:00:05.601Z gate open",
+      "2027-01-07T08:00:30.5Z buoy wave=2",
+    ]))
+    result = run_command(
+      "--window 5000ms --sensor 1 --window-for pump=400ms --window-for buoy=30000ms north.log south.log"
+    )
+    expect result == CommandResult { stdout }
+  })
+}
+
+test "all sensors' records come out in one order" with scenarios {
+  stdout = lines_of([
+    `{"kind":"event","sensor":"b","body":"b x","copies":[`
+      + `{"relay":"north.log","line":2,"time":"2027-01-07T08:00:00Z","delay_ms":0},`
+      + `{"relay":"east.log","line":1,"time":"2027-01-07T08:00:00.05Z","delay_ms":50}]}`,
+    `{"kind":"event","sensor":"id=m","body":"id=m x","copies":[`
+      + `{"relay":"south.log","line":1,"time":"2027-01-07T08:00:00Z","delay_ms":0},`
+      + `{"relay":"east.log","line":2,"time":"2027-01-07T08:00:01.5Z","delay_ms":1500},`
+      + `{"relay":"north.log","line":3,"time":"2027-01-07T08:00:02Z","delay_ms":2000}]}`,
+    `{"kind":"event","sensor":"z","body":"z x","copies":[`
+      + `{"relay":"north.log","line":1,"time":"2027-01-07T08:00:00Z","delay_ms":0},`
+      + `{"relay":"south.log","line":3,"time":"2027-01-07T08:00:00.1Z","delay_ms":100}]}`,
+    `{"kind":"unmatched","sensor":"a","body":"a x","copies":[`
+      + `{"relay":"south.log","line":2,"time":"2027-01-07T08:00:00Z","delay_ms":0}]}`,
+  ])
+  with_tool(() => {
+    write_file("south.log", lines_of([
+      "2027-01-07T08:00:00Z id=m x",
+      "2027-01-07T08:00:00Z a x",
+      "2027-01-07T08:00:00.1Z z x",
+    ]))
+    write_file("north.log", lines_of([
+      "2027-01-07T08:00:00Z z x",
+      "2027-01-07T08:00:00Z b x",
+      "2027-01-07T08:00:02Z id=m x",
+    ]))
+    write_file("east.log", lines_of([
+      "2027-01-07T08:00:00.05Z b x",
+      "2027-01-07T08:00:01.5Z id=m x",
+    ]))
+    result = run_command(
+      "--window 1000ms --sensor 1 --window-for id=m=2000ms --window-for gauge-9=1000ms south.log north.log east.log"
+    )
+    expect result == CommandResult { stdout }
+  })
+}
+
+table WrongWindow | arguments: Str                                         | message: Str {
+  no_sensor       | "--window-for pump=1s"                                 | "needs --sensor"
+  no_name         | "--sensor 1 --window-for =1s"                          | "=1s: NAME is empty"
+  no_equals       | "--sensor 1 --window-for pump"                         | "pump: TIME is missing from NAME=TIME"
+  no_time         | "--sensor 1 --window-for a=1s="                        | "a=1s=: TIME has to be a length of time"
+  twice           | "--sensor 1 --window-for pump=1s --window-for pump=1s" | "names the sensor pump twice"
+}
+
+test "a wrong --window-for is refused, with no warning" with scenarios {
+  mistake = each(WrongWindow.all)
+  with_tool(() => {
+    result = run_command("-w 5s {mistake.arguments} north")
+    expect result.exit_code == 2 and result.stdout == "" and result.stderr.lines().size == 1
+    expect result.stderr.starts_with("relay-dedup: --window-for {mistake.message}")
+  })
+}
+
+test "a sensor's TIME is accepted just if --window's would be" with scenarios {
+  time =
+    each("0", "5", "1000ns", "1500ns", "-1s", "1min 30s", "PT5S", " 5s", "36000y", "37000y", "")
+  with_tool(() => {
+    expect run_command("-w 1s --sensor 1 --window-for 'gauge-7={time}' south").exit_code
+      == run_command("'--window={time}' south").exit_code
+  })
+}
+
+test "a sensor's own window ends at its last nanosecond" with scenarios {
+  row = each(Edge.all)
+  arguments = "-w {each("0s", "2h")} --sensor 1 --window-for x={row.window} a b"
+  with_tool(() => {
+    write_file("a", "2027-01-07T08:00:00Z x")
+    write_file("b", "2027-01-07T{row.edge}Z x")
+    expect delays_of(arguments) == [[0.0, row.delay_ms]]
+    write_file("b", "2027-01-07T{row.beyond}Z x")
+    expect delays_of(arguments) == [[0.0], [0.0]]
+  })
+}
+
+test "a key or a name may begin with a dash" with scenarios {
+  with_tool(() => {
+    write_file("a", "2027-01-07T08:00:00Z -id=-7\n")
+    write_file("b", "2027-01-07T08:00:01Z -id=-7\n")
+    expect delays_of("-w0s --sensor -id= --window-for -7=1s a b") == [[0.0, 1000.0]]
+  })
+}
+
+table Sender | word: Str | json: Str {
+  a          | "s=a"     | `"a"`
+  b          | "s=b"     | `"b"`
+  nameless   | "s="      | "null"
+}
+
+data Sent { archive: Digit, sender: Sender, is_on: Bool, time: Digit }
+
+// Writes the archives 0, 1 and 2, with a blank line for each copy that isn't kept.
+fn write_sent(sent: [Sent], is_kept: fn(Sent) -> Bool) {
+  var archives = List<Text>.filled(3, "")
+  for one in sent {
+    line = "2027-01-07T08:00:0{one.time}Z on={one.is_on} {one.sender.word}"
+    archives[one.archive % 3].add(if is_kept(one) { "{line}\n" } else { "\n" })
+  }
+
+  for index, contents in archives { write_file("{index}", contents) }
+}
+
+test "no sensor affects another" (sent: List<Sent>, window: Digit, own: Digit) with scenarios {
+  with_tool(() => {
+    write_sent(sent, _ => true)
+    result = run_command("-w {window}s --sensor s= --window-for a={own}s 0 1 2")
+    expect result.exit_code == 0
+    expect run_command("2 --window-for a={own}s 0 --sensor s= 1 -w {window}s") == result
+
+    records = result.stdout.lines().map(line => json.decode<PrintedRecord>(line).copies)
+    expect records.sum(copies => copies.size) == sent.size
+    expect records
+      .map(copies => (copy copies[0].time, copies.map(one => (copy one.relay, one.line)).sorted()))
+      .is_sorted()
+
+    for sender in Sender.all {
+      write_sent(sent, one => one.sender == sender)
+      alone = run_command("-w {if sender == :a { own } else { window }}s 0 1 2")
+      member = `"sensor":` + "{sender.json},"
+      its_own = result.stdout.lines().filter(line => line.contains(member))
+      expect lines_of(its_own.map(line => line.replace(member, ""))) == alone.stdout
+    }
+  })
+}
