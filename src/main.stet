@@ -10,6 +10,7 @@ import ./readers
 import ./report
 import ./sensors { Field, Settings }
 import ./splitting
+import ./tracks { Tracks }
 
 const exit_bad_line: u8 = 1
 const exit_bad_argument: u8 = 2  // cli exits with the same code for a wrong command line.
@@ -130,6 +131,20 @@ fn warn_if_unended(receipt: readers.Receipt, relays: [Text]) {
   )
 }
 
+fn warn(message: Str) { Log.line(system.unquoted_line("relay-dedup: {message}")) }
+
+// Either of these may mean that a key or a name was mistyped.
+fn warn_of_sensors(tracks: Tracks, relays: [Text]) {
+  for each in tracks.nameless() {
+    place = "{relays[each.index]}:{each.first_line}"
+    warn("{place}: the body names no sensor ({each.count} in this archive)")
+  }
+
+  for name in tracks.absent_names() {
+    warn("no archive has the sensor {system.decode_file_name(name)}")
+  }
+}
+
 fn main() -> u8 {
   // The records are those for the window on the command line, to the nanosecond.
   claim before report.print(tracks, _) {
@@ -187,6 +202,7 @@ fn main() -> u8 {
   }
 
   for receipt in outcomes.receipts { warn_if_unended(receipt, relays) }
+  warn_of_sensors(matcher.tracks, relays)
   report.print(matcher.tracks, relays) catch e {
     return complain(exit_output_lost, "the output is incomplete: {e.unquoted()}")
   }

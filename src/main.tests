@@ -369,6 +369,12 @@ test "what's printed keeps every rule" (drawn: List<Drawn>, window: Digit) with 
   })
 }
 
+fn no_sensor(place: Str, count: Int) -> Text {
+  "relay-dedup: {place}: the body names no sensor ({count} in this archive)\n"
+}
+
+fn no_archive(name: Str) -> Text { "relay-dedup: no archive has the sensor {name}\n" }
+
 fn lines_of(lines: [Text]) -> Text { lines.map(line => "{line}\n").join("") }
 
 test "matches of different sensors may cross, but not those of one" with scenarios {
@@ -428,7 +434,8 @@ test "a key names the sensor by the first word that begins with it" with scenari
       "2027-01-07T08:00:00.06Z grid=4 id=a7 level=3",
     ]))
     result = run_command("--window 5000ms --sensor id= north.log south.log")
-    expect result == CommandResult { stdout }
+    stderr = no_sensor("north.log:3", 1) + no_sensor("south.log:3", 2)
+    expect result == CommandResult { stdout, stderr }
   })
 }
 
@@ -458,7 +465,8 @@ test "words are counted across runs of blanks, and copies with no sensor keep on
       "2027-01-07T08:00:00.5Z  v1 \t null ok",
     ]))
     result = run_command("--window 5000ms --sensor 2 north.log south.log")
-    expect result == CommandResult { stdout }
+    stderr = no_sensor("north.log:2", 2) + no_sensor("south.log:1", 2)
+    expect result == CommandResult { stdout, stderr }
   })
 }
 
@@ -532,7 +540,8 @@ test "all sensors' records come out in one order" with scenarios {
     result = run_command(
       "--window 1000ms --sensor 1 --window-for id=m=2000ms --window-for gauge-9=1000ms south.log north.log east.log"
     )
-    expect result == CommandResult { stdout }
+    stderr = no_archive("gauge-9")
+    expect result == CommandResult { stdout, stderr }
   })
 }
 
@@ -601,11 +610,23 @@ fn write_sent(sent: [Sent], is_kept: fn(Sent) -> Bool) {
   for index, contents in archives { write_file("{index}", contents) }
 }
 
+// The warnings that are due when the sensor "a" is given a window.
+fn warnings_for(sent: [Sent]) -> Text {
+  var warnings = ""
+  for index in 0..3 {
+    senders = sent.filter(one => one.archive % 3 == index).map(one => one.sender)
+    first = senders.find(:nameless) else continue
+    warnings.add(no_sensor("{index}:{first + 1}", senders.count(sender => sender == :nameless)))
+  }
+
+  if sent.any(one => one.sender == :a) { warnings } else { warnings + no_archive("a") }
+}
+
 test "no sensor affects another" (sent: List<Sent>, window: Digit, own: Digit) with scenarios {
   with_tool(() => {
     write_sent(sent, _ => true)
     result = run_command("-w {window}s --sensor s= --window-for a={own}s 0 1 2")
-    expect result.exit_code == 0
+    expect result.exit_code == 0 and result.stderr == warnings_for(sent)
     expect run_command("2 --window-for a={own}s 0 --sensor s= 1 -w {window}s") == result
 
     records = result.stdout.lines().map(line => json.decode<PrintedRecord>(line).copies)
@@ -621,5 +642,32 @@ test "no sensor affects another" (sent: List<Sent>, window: Digit, own: Digit) w
       its_own = result.stdout.lines().filter(line => line.contains(member))
       expect lines_of(its_own.map(line => line.replace(member, ""))) == alone.stdout
     }
+  })
+}
+
+test "whichever reader is faster, the warnings come by kind and then by name" with scenarios {
+  names = ["é", "z", "null", "B", "a b", "3.1"].map(name => "--window-for '{name}=1s'").join(" ")
+  stderr = warning("a:2")
+    + warning("north:2")
+    + no_sensor("a:1", 2)
+    + no_sensor("north:2", 1)
+    + ["B", "a b", "null", "z", "é"].map(name => no_archive(name)).join("")
+  with_tool(() => {
+    write_file("a", "2027-01-07T08:00:01Z x\n2027-01-07T08:00:00Z y")
+    arguments = "-w 1s --sensor level= {names} {each("a empty north south", "south north empty a")}"
+    expected = run_command(arguments)
+    expect expected.exit_code == 0 and expected.stderr == stderr
+
+    result = simulate(() => run_command(arguments))
+    if result.exit_code == 0 { expect result == expected }
+    if result.exit_code is 1 | 2 { expect not result.stderr.contains("sensor") }
+  })
+}
+
+test "a run that fails warns of no sensor" with scenarios {
+  archives = each("north bad", "north missing", "north ./north")
+  with_tool(() => {
+    expect run_command("-w 1s --sensor id= --window-for a=1s {archives}")
+      == run_command("-w 1s {archives}")
   })
 }

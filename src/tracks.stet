@@ -72,3 +72,23 @@ pub fn Tracks.lines(self) -> List<List<Int>> {
   for edit held in lines { held.sort() }
   lines
 }
+
+// The copies in one archive that have no sensor.
+pub data Nameless { index: Size, first_line: Int, count: Size }
+
+// Lists the archives that have such copies, in order. With no field, no copy should have a sensor.
+pub fn Tracks.nameless(self) -> List<Nameless> {
+  if @settings.field is none { return [] }
+  track = @by_sensor.get(none) else return []
+  List.filled_by(track.indexes.size, at => {
+    copies = track.grouping.archives[at].copies
+    Nameless { index: track.indexes[at], first_line: copies[0].line, count: copies.size }
+  })
+}
+
+// Returns the names that were given a window and that no copy has, in byte order.
+pub fn Tracks.absent_names(self) -> List<List<u8>> {
+  @settings.own_windows.keys()
+    .filter(name => not (name.utf8() is some(sensor) and @by_sensor.has(sensor)))
+    .sorted()
+}

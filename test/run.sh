@@ -40,6 +40,18 @@ expect_exit 0 timeout 20 "$PROGRAM" --window 5s many/*
 wait
 [ "$(grep -o '"relay":' out | wc -l)" -eq 17 ] || { echo "expected 17 copies"; exit 1; }
 
+# A key or a NAME is compared as the bytes that were typed. An argument that isn't UTF-8 is held with
+# private-use characters, such as U+10FEFF for the byte FF, which a body can also have.
+private=$(printf '\364\217\273\277')
+echo "2027-01-07T08:00:00Z $private=$private" > early
+echo "2027-01-07T08:00:01Z $private=$private" > late
+expect_exit 0 "$PROGRAM" -w 0s --sensor "$private=" --window-for "$private=1s" early late
+expect_text out '"kind":"event"'
+[ ! -s err ] || { echo "expected no warning, but got: $(cat err)"; exit 1; }
+expect_exit 0 "$PROGRAM" -w 0s --sensor "$private=" --window-for "$(printf '\377')=1s" early late
+expect_text out '"kind":"unmatched"'
+expect_text err 'no archive has the sensor \x{ff}'
+
 ln north link
 expect_exit 2 "$PROGRAM" --window 5s north link
 expect_text err 'link and north are the same archive'
