@@ -42,6 +42,12 @@ pub fn Tracks.new(take settings: Settings) -> Tracks { Tracks { settings } }
 // Returns each sensor's copies, in the archive's order.
 fn shares_of(settings: Settings, take copies: List<RelayCopy>) -> Map<Text?, List<RelayCopy>> {
   var shares = Map<Text?, List<RelayCopy>>()
+  if settings.field is none {
+    // There's no need to move them one by one.
+    if not copies.is_empty() { shares[none] = copies }
+    return shares
+  }
+
   for each in take copies {
     sensor: Text? = settings.sensor_of(each.body)
     shares.get_or_insert(sensor, []).push(each)
@@ -50,11 +56,27 @@ fn shares_of(settings: Settings, take copies: List<RelayCopy>) -> Map<Text?, Lis
   shares
 }
 
+// One sensor's copies in an archive, and the position of its track, or the end if it has none yet.
+data Share { sensor: Text?, copies: List<RelayCopy>, position: Int }
+
+// With many sensors, it's much faster to visit the tracks in the order that they have in memory.
+fn Tracks.in_track_order(self, take shares: Map<Text?, List<RelayCopy>>) -> List<Share> {
+  var ordered = List<Share>()
+  for (sensor, copies) in take shares.into_list() {
+    position = @by_sensor.position(sensor) else @by_sensor.size
+    ordered.push(Share { sensor, copies, position })
+  }
+
+  ordered.sort_by_int(share => share.position)
+  ordered
+}
+
 // Matches the next archive.
 pub fn Tracks.add_archive(edit self, take copies: List<RelayCopy>) {
-  for (sensor, share) in take shares_of(@settings, copies).into_list() {
-    window = @settings.window_of(sensor)
-    @by_sensor.get_or_insert(sensor, Track.new(window)).add(@archive_count, share)
+  shares = @in_track_order(shares_of(@settings, copies))
+  for share in take shares {
+    window = @settings.window_of(share.sensor)
+    @by_sensor.get_or_insert(share.sensor, Track.new(window)).add(@archive_count, take share.copies)
   }
 
   @archive_count += 1
