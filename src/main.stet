@@ -71,6 +71,8 @@ fn parse_own_window(text: Str) -> (Str, Window) {
 }
 
 fn settings_from(options: Options) -> Settings {
+  claim if succeeds { result.window == options.window.micros() * 1000 }
+
   var settings = Settings { window: in_nanos(options.window) }
   if options.sensor is some(field) {
     settings.field = parse_field(field.text())
@@ -146,10 +148,16 @@ fn warn_of_sensors(tracks: Tracks, relays: [Text]) {
 }
 
 fn main() -> u8 {
-  // The records are those for the window on the command line, to the nanosecond.
+  // The records are those for the settings on the command line, and each sensor has its own window.
   claim before report.print(tracks, _) {
     any cli.read<Options>(_, _, _, _, _) returned given {
-      every _, track in tracks.by_sensor { track.grouping.window == given.window.micros() * 1000 }
+      tracks.settings.window == given.window.micros() * 1000
+    }
+  }
+
+  claim before report.print(tracks, _) {
+    every sensor, track in tracks.by_sensor {
+      track.grouping.window == tracks.settings.window_of(sensor)
     }
   }
 

@@ -129,6 +129,20 @@ fn line_for(
 // order.
 data Entry { earliest: RelayTime, first_archive: Size, first_line: Int, track: Size, id: Size }
 
+spec fn is_true_to(entry: Entry, tracks: Tracks) -> Bool {
+  entry.track < tracks.by_sensor.size
+    and tracks.by_sensor.value_at(entry.track).grouping.records.get(entry.id) is some(record)
+    and record.earliest == entry.earliest
+}
+
+spec fn are_distinct(entries: [Entry]) -> Bool {
+  every j in 0..entries.size {
+    every i in 0..j {
+      entries[i].track != entries[j].track or entries[i].id != entries[j].id
+    }
+  }
+}
+
 // Returns the members of each record of each track.
 fn members_by_track(tracks: Tracks) -> List<List<List<Member>>> {
   tracks.by_sensor.map((_, track) => members_by_record(track.grouping))
@@ -136,10 +150,28 @@ fn members_by_track(tracks: Tracks) -> List<List<List<Member>>> {
 
 // Returns all the sensors' records, by earliest time, and then by their first archive and its line.
 fn in_order(tracks: Tracks, members: [List<List<Member>>]) -> List<Entry> {
+  // Each record is listed, only once, and nothing else is.
+  claim every position in 0..tracks.by_sensor.size {
+    every id in 0..tracks.by_sensor.value_at(position).grouping.records.size {
+      any entry in result { entry.track == position and entry.id == id }
+    }
+  }
+
+  claim are_distinct(result)
+  claim every entry in result { is_true_to(entry, tracks) }
+  claim every j in 0..result.size {
+    every i in 0..j { result[i].earliest <= result[j].earliest }
+  }
+
   var entries = List<Entry>()
   for position in 0..tracks.by_sensor.size {
+    invariant are_distinct(entries) and every entry in entries { entry.track < position }
+
     track = tracks.by_sensor.value_at(position)
     for id, record in track.grouping.records {
+      invariant are_distinct(entries)
+      invariant every entry in entries { (entry.track, entry.id) < (position, id) }
+
       first = members[position][id][0]
       entries.push(Entry {
         earliest: record.earliest,

@@ -9,12 +9,27 @@ import ./splitting
 // `indexes` has the index of each among all the archives.
 pub type Track { pub readonly grouping: Grouping, pub readonly indexes: List<Size> = [] }
   claim @indexes.size == @grouping.archives.size
+  claim every j in 0..@indexes.size {
+    every i in 0..j { @indexes[i] < @indexes[j] }
+  }
   // No event is split among the archives that are matched so far.
   claim splitting.has_no_split(@grouping)
+
+// The track's copies from the archive with this index.
+pub spec fn Track.held(self, index: Int) -> [RelayCopy] {
+  at = @indexes.find_where(each => each == index) else return []
+  archive = @grouping.archives.get(at) else return []
+  archive.copies
+}
 
 fn Track.new(window: Window) -> Track { Track { grouping: Grouping.new(window) } }
 
 fn Track.add(edit self, index: Size, take copies: List<RelayCopy>) {
+  proved require every earlier in @indexes { earlier < index }
+  claim @indexes == old @indexes + [index] and @grouping.window == old @grouping.window
+  claim @held(index) == old copies
+  claim every other: Int { other == index or @held(other) == (old self).held(other) }
+
   so_far = replace(edit @grouping, Grouping.new(@grouping.window))
   @grouping = search.add_archive(so_far, copies)
   @indexes.push(index)
@@ -25,12 +40,23 @@ pub type Tracks {
   pub readonly archive_count: Size = 0,
   pub readonly by_sensor: Map<Text?, Track> = Map(),
 }
+  // Each sensor is matched with its own window.
+  claim every sensor, track in @by_sensor { track.grouping.window == @settings.window_of(sensor) }
+  claim every _, track in @by_sensor {
+    every index in track.indexes { index < @archive_count }
+  }
 
 // The sensor's copies in the archive with this index.
 pub spec fn Tracks.held(self, index: Size, sensor: Text?) -> [RelayCopy] {
   track = @by_sensor.get(sensor) else return []
-  at = track.indexes.find(index) else return []
-  track.grouping.archives[at].copies
+  track.held(index)
+}
+
+// The sensor has nothing yet from the archive with this index, or from a later one.
+spec fn Tracks.is_before(self, index: Int, sensor: Text?) -> Bool {
+  if @by_sensor.get(sensor) is some(track) {
+    every earlier in track.indexes { earlier < index }
+  }
 }
 
 pub spec fn sent_by(settings: Settings, sensor: Text?, copies: [RelayCopy]) -> [RelayCopy] {
@@ -41,6 +67,12 @@ pub fn Tracks.new(take settings: Settings) -> Tracks { Tracks { settings } }
 
 // Returns each sensor's copies, in the archive's order.
 fn shares_of(settings: Settings, take copies: List<RelayCopy>) -> Map<Text?, List<RelayCopy>> {
+  claim every sensor: Text? {
+    (result.get(sensor) else []) == sent_by(settings, sensor, old copies)
+  }
+
+  claim every _, share in result { not share.is_empty() }
+
   var shares = Map<Text?, List<RelayCopy>>()
   if settings.field is none {
     // There's no need to move them one by one.
@@ -48,7 +80,11 @@ fn shares_of(settings: Settings, take copies: List<RelayCopy>) -> Map<Text?, Lis
     return shares
   }
 
-  for each in take copies {
+  for at, each in take copies {
+    invariant every sensor: Text? {
+      (shares.get(sensor) else []) == sent_by(settings, sensor, (old copies)[..at])
+    }
+
     sensor: Text? = settings.sensor_of(each.body)
     shares.get_or_insert(sensor, []).push(each)
   }
@@ -61,6 +97,15 @@ data Share { sensor: Text?, copies: List<RelayCopy>, position: Int }
 
 // With many sensors, it's much faster to visit the tracks in the order that they have in memory.
 fn Tracks.in_track_order(self, take shares: Map<Text?, List<RelayCopy>>) -> List<Share> {
+  claim every share in result { (old shares).get(share.sensor) == some(share.copies) }
+  claim every sensor, _ in old shares {
+    any share in result { share.sensor == sensor }
+  }
+
+  claim every j in 0..result.size {
+    every i in 0..j { result[i].sensor != result[j].sensor }
+  }
+
   var ordered = List<Share>()
   for (sensor, copies) in take shares.into_list() {
     position = @by_sensor.position(sensor) else @by_sensor.size
@@ -71,27 +116,121 @@ fn Tracks.in_track_order(self, take shares: Map<Text?, List<RelayCopy>>) -> List
   ordered
 }
 
-// Matches the next archive.
-pub fn Tracks.add_archive(edit self, take copies: List<RelayCopy>) {
-  shares = @in_track_order(shares_of(@settings, copies))
-  for share in take shares {
-    window = @settings.window_of(share.sensor)
-    @by_sensor.get_or_insert(share.sensor, Track.new(window)).add(@archive_count, take share.copies)
+fn Tracks.add_share(edit self, index: Size, take share: Share) {
+  proved require index < @archive_count and @is_before(index, share.sensor)
+  claim @archive_count == old @archive_count and identical(@settings, old @settings)
+  claim @held(index, old share.sensor) == old share.copies
+  claim every other in 0..index {
+    @held(other, old share.sensor) == (old self).held(other, old share.sensor)
   }
 
+  // No other sensor's track is touched.
+  claim every other: Text? {
+    other == old share.sensor or identical(@by_sensor.get(other), (old @by_sensor).get(other))
+  }
+
+  window = @settings.window_of(share.sensor)
+  @by_sensor.get_or_insert(share.sensor, Track.new(window)).add(index, take share.copies)
+}
+
+// Matches the next archive.
+pub fn Tracks.add_archive(edit self, take copies: List<RelayCopy>) {
+  claim @archive_count == old @archive_count + 1 and identical(@settings, old @settings)
+
+  // Each sensor gets just its own copies, in order, and the earlier archives stay as they were.
+  claim every sensor: Text? {
+    @held(old @archive_count, sensor) == sent_by(@settings, sensor, old copies)
+  }
+
+  claim every index in 0..old @archive_count {
+    every sensor: Text? { @held(index, sensor) == (old self).held(index, sensor) }
+  }
+
+  // A sensor that isn't in this archive keeps its records.
+  claim every sensor: Text? {
+    if sent_by(@settings, sensor, old copies).is_empty() {
+      identical(@by_sensor.get(sensor), (old @by_sensor).get(sensor))
+    }
+  }
+
+  index = @archive_count
+  shares = @in_track_order(shares_of(@settings, copies))
+  spec all_shares = shares
   @archive_count += 1
+  for done, share in take shares {
+    invariant @archive_count == index + 1 and identical(@settings, old @settings)
+    invariant every each in all_shares[..done] { @held(index, each.sensor) == each.copies }
+    invariant every sensor: Text? {
+      identical(@by_sensor.get(sensor), (old @by_sensor).get(sensor))
+        or any each in all_shares[..done] { each.sensor == sensor }
+    }
+
+    invariant every earlier in 0..index {
+      every sensor: Text? { @held(earlier, sensor) == (old self).held(earlier, sensor) }
+    }
+
+    @add_share(index, share)
+  }
+}
+
+spec fn lists_all(lines: [Int], copies: [RelayCopy]) -> Bool {
+  every each in copies { lines.has(each.line) }
+}
+
+// Adds the lines of the track's copies to the list for each archive.
+fn Track.add_lines(self, edit lines: [List<Int>]) {
+  claim every index, listed in lines {
+    listed == (old lines)[index] + @held(index).map(each => each.line)
+  }
+
+  for at, archive in @grouping.archives {
+    invariant every index, listed in lines {
+      listed
+        == if @indexes[..at].has(index) {
+          (old lines)[index] + @held(index).map(each => each.line)
+        } else {
+          (old lines)[index]
+        }
+    }
+
+    prove @held(@indexes[at]) == archive.copies
+    lines[@indexes[at]].append(archive.copies.map(each => each.line))
+  }
 }
 
 // Returns the line of each copy that's held, in order, for each archive.
 pub fn Tracks.lines(self) -> List<List<Int>> {
-  var lines = List.filled(@archive_count, List<Int>())
-  for _, track in @by_sensor {
-    for at, archive in track.grouping.archives {
-      lines[track.indexes[at]].append(archive.copies.map(each => each.line))
+  claim result.size == @archive_count
+  claim every index, listed in result {
+    every line in listed {
+      any _, track in @by_sensor {
+        any each in track.held(index) { each.line == line }
+      }
     }
   }
 
-  for edit held in lines { held.sort() }
+  claim every index, listed in result {
+    every _, track in @by_sensor { lists_all(listed, track.held(index)) }
+  }
+
+  var lines = List.filled(@archive_count, List<Int>())
+  for _, track in @by_sensor {
+    invariant lines.size == @archive_count
+    invariant every other, done in @by_sensor {
+      _rest.has(other) or every index, listed in lines { lists_all(listed, done.held(index)) }
+    }
+
+    track.add_lines(edit lines)
+  }
+
+  spec unsorted = lines
+  for edit listed in lines {
+    invariant lines.size == unsorted.size
+    invariant every index, each in lines { is_permutation(each, unsorted[index]) }
+
+    listed.sort()
+  }
+
   lines
 }
 
