@@ -72,6 +72,8 @@ fn parse_own_window(text: Str) -> (Str, Window) {
 
 fn settings_from(options: Options) -> Settings {
   claim if succeeds { result.window == options.window.micros() * 1000 }
+  claim if succeeds { (result.field is none) == (options.sensor is none) }
+  claim if succeeds { result.own_windows.size == options.window_for.size }
 
   var settings = Settings { window: in_nanos(options.window) }
   if options.sensor is some(field) {
@@ -148,16 +150,13 @@ fn warn_of_sensors(tracks: Tracks, relays: [Text]) {
 }
 
 fn main() -> u8 {
-  // The records are those for the settings on the command line, and each sensor has its own window.
+  // The records are those for the settings on the command line, to the nanosecond.
   claim before report.print(tracks, _) {
     any cli.read<Options>(_, _, _, _, _) returned given {
       tracks.settings.window == given.window.micros() * 1000
-    }
-  }
-
-  claim before report.print(tracks, _) {
-    every sensor, track in tracks.by_sensor {
-      track.grouping.window == tracks.settings.window_of(sensor)
+        and any settings_from(options) returned settings {
+          identical(options, given) and identical(tracks.settings, settings)
+        }
     }
   }
 

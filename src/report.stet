@@ -145,6 +145,11 @@ spec fn are_distinct(entries: [Entry]) -> Bool {
 
 // Returns the members of each record of each track.
 fn members_by_track(tracks: Tracks) -> List<List<List<Member>>> {
+  claim result.size == tracks.by_sensor.size
+  claim every position, listed in result {
+    listed == members_by_record(tracks.by_sensor.value_at(position).grouping)
+  }
+
   tracks.by_sensor.map((_, track) => members_by_record(track.grouping))
 }
 
@@ -188,6 +193,16 @@ fn in_order(tracks: Tracks, members: [List<List<Member>>]) -> List<Entry> {
 }
 
 fn text_for(tracks: Tracks, relays: [Text], members: [List<List<Member>>], entry: Entry) -> Text {
+  spec own = tracks.by_sensor.value_at(entry.track)
+  spec listed = fastest_first(own.grouping, members[entry.track][entry.id])
+  spec name = tracks.by_sensor.key_at(entry.track)
+  claim result
+    == if tracks.settings.field is none {
+      "{json.encode(line_for(own, none, relays, entry.id, listed))}\n"
+    } else {
+      "{json.encode(line_for(own, some(name), relays, entry.id, listed))}\n"
+    }
+
   track = tracks.by_sensor.value_at(entry.track)
   sensor: Text?? = if tracks.settings.field is none {
     none

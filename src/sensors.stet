@@ -43,9 +43,19 @@ pub data Settings {
   own_windows: Map<List<u8>, Window> = Map(),
 }
 
-pub fn Settings.sensor_of(self, body: Str) -> Str? { (try @field).find(body) }
+pub fn Settings.sensor_of(self, body: Str) -> Str? {
+  claim if @field is none { result is none }
+
+  (try @field).find(body)
+}
 
 pub fn Settings.window_of(self, sensor: Str?) -> Window {
+  claim if sensor is some(name) and @own_windows.get(name.bytes) is some(own) {
+    result == own
+  } else {
+    result == @window
+  }
+
   name = sensor else return @window
   @own_windows.get(name.bytes) else @window
 }

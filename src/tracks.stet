@@ -27,6 +27,7 @@ fn Track.new(window: Window) -> Track { Track { grouping: Grouping.new(window) }
 fn Track.add(edit self, index: Size, take copies: List<RelayCopy>) {
   proved require every earlier in @indexes { earlier < index }
   claim @indexes == old @indexes + [index] and @grouping.window == old @grouping.window
+  claim identical(@grouping, search.add_archive(old @grouping, old copies))
   claim @held(index) == old copies
   claim every other: Int { other == index or @held(other) == (old self).held(other) }
 
@@ -50,6 +51,11 @@ pub type Tracks {
 pub spec fn Tracks.held(self, index: Size, sensor: Text?) -> [RelayCopy] {
   track = @by_sensor.get(sensor) else return []
   track.held(index)
+}
+
+spec fn Tracks.grouping_of(self, sensor: Text?) -> Grouping {
+  track = @by_sensor.get(sensor) else return Grouping.new(@settings.window_of(sensor))
+  track.grouping
 }
 
 // The sensor has nothing yet from the archive with this index, or from a later one.
@@ -124,6 +130,11 @@ fn Tracks.add_share(edit self, index: Size, take share: Share) {
     @held(other, old share.sensor) == (old self).held(other, old share.sensor)
   }
 
+  claim identical(
+    @grouping_of(old share.sensor),
+    search.add_archive((old self).grouping_of(old share.sensor), old share.copies),
+  )
+
   // No other sensor's track is touched.
   claim every other: Text? {
     other == old share.sensor or identical(@by_sensor.get(other), (old @by_sensor).get(other))
@@ -146,10 +157,13 @@ pub fn Tracks.add_archive(edit self, take copies: List<RelayCopy>) {
     every sensor: Text? { @held(index, sensor) == (old self).held(index, sensor) }
   }
 
-  // A sensor that isn't in this archive keeps its records.
+  // No sensor affects another: its records follow from its earlier ones and its own copies.
   claim every sensor: Text? {
-    if sent_by(@settings, sensor, old copies).is_empty() {
+    own = sent_by(@settings, sensor, old copies)
+    if own.is_empty() {
       identical(@by_sensor.get(sensor), (old @by_sensor).get(sensor))
+    } else {
+      identical(@grouping_of(sensor), search.add_archive((old self).grouping_of(sensor), own))
     }
   }
 
@@ -163,6 +177,13 @@ pub fn Tracks.add_archive(edit self, take copies: List<RelayCopy>) {
     invariant every sensor: Text? {
       identical(@by_sensor.get(sensor), (old @by_sensor).get(sensor))
         or any each in all_shares[..done] { each.sensor == sensor }
+    }
+
+    invariant every each in all_shares[..done] {
+      identical(
+        @grouping_of(each.sensor),
+        search.add_archive((old self).grouping_of(each.sensor), each.copies),
+      )
     }
 
     invariant every earlier in 0..index {
