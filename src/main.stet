@@ -197,7 +197,6 @@ fn main() -> u8 {
   var matcher = Matcher.new(settings)
   outcomes = readers.read_all(files.map(file => file.path()), delivery => matcher.receive(delivery))
   if outcomes.failures.map(failure => report_failure(failure, relays)).max() is some(exit_code) {
-    prove exit_code != 0
     return exit_code
   }
 

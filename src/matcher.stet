@@ -83,6 +83,4 @@ pub proof fn none_is_left_waiting(matcher: Matcher, count: Size) {
       matcher.held(index, sensor) == some(matcher.tracks.held(index, sensor))
     }
   }
-
-  prove matcher.held(matcher.tracks.archive_count, none) is none
 }

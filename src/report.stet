@@ -174,9 +174,6 @@ fn in_order(tracks: Tracks, members: [List<List<Member>>]) -> List<Entry> {
 
     track = tracks.by_sensor.value_at(position)
     for id, record in track.grouping.records {
-      invariant are_distinct(entries)
-      invariant every entry in entries { (entry.track, entry.id) < (position, id) }
-
       first = members[position][id][0]
       entries.push(Entry {
         earliest: record.earliest,

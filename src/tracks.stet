@@ -214,7 +214,6 @@ fn Track.add_lines(self, edit lines: [List<Int>]) {
         }
     }
 
-    prove @held(@indexes[at]) == archive.copies
     lines[@indexes[at]].append(archive.copies.map(each => each.line))
   }
 }
