@@ -1,7 +1,10 @@
 # Notes
 
 ## Open questions about the spec
-None.
+- **Should a sensor weigh fewer copies when there are many sensors?** Rule 9 gives each the limit
+  for a crowded body that it would have alone, which is higher the fewer records it has. So many
+  sensors that each repeat one body, with a window that spans a thousand repeats, take several times
+  as long as without `--sensor`. A shared limit would be faster, but would break rule 9.
 
 ## Rules that must always hold
 1. Every copy is in exactly one output record.

@@ -45,6 +45,34 @@ Every copy is held in memory. On four cores, two million copies in 8 archives ta
 Bodies that repeat often within the window cost more: two million in 2 archives take about 9 s and
 1.6 GB.
 
+## Matching each sensor on its own
+Two sensors' events often reach two relays in opposite orders, and then one of them is split. With
+`--sensor FIELD`, matches of different sensors may cross, and only those of one sensor keep their
+order. FIELD says where a body names its sensor, among words that are separated by spaces and tabs.
+It's either a word's number, from 1, or a key such as `id=`, for the rest of the first word that
+begins with it. `--window-for NAME=TIME` then gives one sensor its own window, and can be repeated:
+
+    out/relay-dedup --window 5s --sensor 1 --window-for gauge-7=400ms north.log south.log
+
+Each record then has its sensor's name:
+
+    {"kind":"event","sensor":"gauge-7","body":"gauge-7 level=3.1","copies":[{"relay":"north.log","line":1,"time":"2027-01-07T08:00:00Z","delay_ms":0},{"relay":"south.log","line":1,"time":"2027-01-07T08:00:00.25Z","delay_ms":250}]}
+    {"kind":"unmatched","sensor":"gate-2","body":"gate-2 open","copies":[{"relay":"north.log","line":2,"time":"2027-01-07T08:00:02Z","delay_ms":0}]}
+
+Other sensors' events no longer help to line up a heartbeat, which may then need its own narrower
+window.
+
+Copies with no sensor are matched together, with `--window`, and their `"sensor"` is `null`. In case
+a key or a name was mistyped, there's a warning for each archive that has such copies, and for each
+NAME that no copy has. These don't change the exit code:
+
+    relay-dedup: south.log:3: the body names no sensor (2 in this archive)
+    relay-dedup: no archive has the sensor gauge-9
+
+A million copies with distinct readings in 4 archives take about 1 s from 200 sensors, and 1.5 s
+from 100,000. Heartbeats cost more, the more of them fit in the window. A million from 200 sensors
+take about 1.5 s if it spans 2 repeats, 4 s if it spans 50, and 50 s if it spans all 1,250.
+
 ## What's proved
 For archives of any size, in a run that doesn't panic or run out of memory:
 - **Parsing.** Each line that isn't blank becomes one copy, in order, with that line's number, time
@@ -52,14 +80,21 @@ For archives of any size, in a run that doesn't panic or run out of memory:
 - **Reading.** A reader either reports a failure, or sends all that it parsed under its archive's
   number. The matcher keeps each archive that it receives whole, once, under that number, and has
   matched them all when the last one is in.
+- **Sensors.** Each sensor is given just the copies that were found to be its own, in order, and its
+  records are worked out from those and its window alone. Without `--sensor`, all copies are one
+  sensor's. Finding a body's sensor is only tested.
 - **Matching.** Every copy is in exactly one record, and no record is empty. The copies in a record
   have equal bodies, are all within the window of each other, and come from different archives. The
-  window is the one that was parsed from `--window`, to the nanosecond.
-- **Order.** No two matches cross: two events that share two archives are in the same order in both.
-- **No needless split.** No two records are left apart that those rules would let be one.
-- **Printing.** Unless writing fails, the output is one line for each record, earliest first, and
-  nothing else. A line has the record's body and each of its copies once, with the copy's own line
-  number and time. They're in order of delay and then of archive, and delays count from the first.
+  window is the one that was parsed from `--window`, to the nanosecond, unless the sensor has its
+  own. Reading those from `--window-for` is only tested.
+- **Order.** No two matches of one sensor cross: two of its events that share two archives are in
+  the same order in both.
+- **No needless split.** No two of a sensor's records are left apart that those rules would let be
+  one.
+- **Printing.** Unless writing fails, the output is one line for each record of each sensor,
+  earliest first, and nothing else. A line has the record's body, its sensor if there's a
+  `--sensor`, and each of its copies once, with the copy's own line number and time. They're in
+  order of delay and then of archive, and delays count from the first.
 - **Failing.** No record is printed if a reader failed. Once the command line is accepted, the exit
   code is 0 only if every record was printed.
 
@@ -90,8 +125,12 @@ The command panics, before it prints a record, if one of these fails:
 - That good archives are accepted, that a file which is named twice is refused, that every archive
   which fails is reported, and the messages and exit codes of failures.
 - That just the archives which may be cut off get a warning, in order of name.
+- Which sensor a body names, which FIELD and NAME=TIME are accepted and what they mean, and the
+  warnings about sensors. On generated archives, each sensor's printed records are compared with
+  those of a run without `--sensor` in which the other sensors' lines are blank.
 - The JSON's names and spelling. The printed output is also checked against the rules above on
   generated archives, and at the window's last nanosecond.
 - That one writer can feed hundreds of pipes in any order, that too many pipes fail with exit code
   2, and that hundreds of plain files work when fewer may be open.
 - That large archives finish, even with a stuck sensor whose times run backward or miss the window.
+- That a million copies from 200 sensors or 100,000, whose paths differ, give one record per event.
