@@ -1,19 +1,20 @@
 # Notes
 
 ## Open questions about the spec
-- **Should a sensor weigh fewer copies when there are many sensors?** Rule 9 gives each the limit
-  for a crowded body that it would have alone, which is higher the fewer records it has. So many
-  sensors that each repeat one body, with a window that spans a thousand repeats, take several times
-  as long as without `--sensor`. A shared limit would be faster, but would break rule 9.
+- **May a resend be outside its record's window?** The ticket for `--resend` lists each resend with
+  its original, and doesn't name rule 3. The two clash if a resend is *late*: more than the window
+  after its record's earliest copy. With `--window 5s --resend 1s`, that's one at 5.2 s whose
+  original, at 4.9 s, matched a copy at 0 s. Rule 3 is kept, so a late resend is a new original, and
+  still makes an extra record. If rule 3 is only meant for originals, it could stay with its own.
 
 ## Rules that must always hold
-1. Every copy is in exactly one output record.
+1. Every copy is in exactly one output record, even if it's a resend.
 2. Copies with different bodies are never reported as one event.
 3. No two copies of an event are further apart in time than the forwarding window, which is their
    sensor's own if `--window-for` gives it one.
 4. Matches never cross a source's order: if one copy precedes another in one source, their matches
    in any other archive keep that order. A source is an archive, or with `--sensor`, one sensor in
-   one archive.
+   one archive. A resend shares its original's place in that order.
 5. No event is split without cause: two records are never left apart if rules 2 to 4 would let them
    be one.
 6. The same archives give the same records and warnings, whichever reader is faster and in whatever
@@ -28,7 +29,8 @@
 - Without `--sensor`, two events that reach two relays in opposite orders can't both be matched
   there, even if different sensors sent them.
 - With `--sensor`, each rule here on matching applies to each sensor by itself, with its own window
-  and its own count of records. The rules on the order of records apply to all of them together.
+  and its own count of records, so its own limit for a crowded body. The rules on the order of
+  records apply to all of them together.
 - Only spaces and tabs separate a body's words. A key is looked for only at the start of a word, and
   if the first such word has nothing after the key, the copy has no sensor.
 - A FIELD that's a number is just digits, may have leading zeros, and has no upper limit. If
@@ -38,12 +40,24 @@
 - After the cut-off warnings come those for archives with copies that have no sensor, in order of
   name, and then those for each NAME that no copy has, in byte order. None changes the exit code,
   or is given in a run that exits with 1 or 2.
+- With `--resend TIME`, a source's first copy is an *original*. Each later one is a *resend* of the
+  latest original if it has the same body, and its time is from 0 to TIME after that one's, both
+  ends included. Otherwise it's a new original. If `--resend` is repeated, the last one counts.
+- Originals are matched as if the resends' lines were blank, so the rules here on matching, crowding
+  and alarms count only originals. Each resend is then listed in its original's record. A record is
+  an `"event"` only if two or more relays carried it. The warnings count resends too.
+- Rule 3 covers resends, even in an `"unmatched"` record. So a TIME above a sensor's window acts as
+  that window. And a resend that's more than the window after its record's earliest copy becomes an
+  original, without `"resend"`, and the resends that followed it are judged against it. The sensor
+  is then matched again, which may change nearby matches, until no resend is late. After eight such
+  rounds, a body that still has a late one keeps only the resends at their original's very time.
 - A delay counts from the event's earliest copy.
 - When the rules allow several choices, the most matches win, and then the closest in time. If a
   body repeats within the window, that may not be what really happened.
 - `--window` has no default, and is a whole number of microseconds. Two copies that are exactly the
   window apart can match.
-- Two copies in one archive never match each other, even if they're identical.
+- Two copies in one archive never match each other, even if they're identical. They share a record
+  only as an original and its resends.
 - An archive's order is that of its lines. Its times may tie or go backward.
 - Bodies are compared byte for byte, including their spaces. An empty body is a bad line.
 - Blank lines, a byte-order mark and the CR of a CR LF are ignored.
@@ -69,7 +83,7 @@
   and the new archive is the other. So another record with an alarm's body nearby, from any archive,
   means that the alarm isn't lone.
 - Records with the same earliest time are in the order of their first archive's name, and then its
-  lines. A record's copies are in order of delay, and then of name.
+  lines. A record's copies are in order of delay, then of name, and then of line.
 - `delay_ms` is a 64-bit float, so a delay of months may be rounded. The order uses the exact one.
 - Naming one file twice, by any path or link, is a wrong command line.
 - Every archive that can't be read or parsed is reported, with its first bad line. If both kinds of
