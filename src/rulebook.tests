@@ -77,3 +77,17 @@ pub fn sensor_of(field: Str, body: Str) -> Text? {
   name = (try words.first_where(word => word.starts_with(field))).trim_prefix(field)
   if name == "" { none } else { Text(name) }
 }
+
+// Returns the line of each copy's original, which for an original is its own.
+pub fn original_lines(source: [RelayCopy], resend: i128) -> List<Int> {
+  var lines = List<Int>()
+  for each in source {
+    latest = source.first_where(other => other.line == lines.last()) else each
+    gap = each.time - latest.time
+    lines.push(
+      if latest.body == each.body and 0 <= gap <= resend { latest.line } else { each.line }
+    )
+  }
+
+  lines
+}
