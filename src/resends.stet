@@ -16,6 +16,21 @@ pub spec fn interleaved(originals: [RelayCopy], resends: [List<RelayCopy>]) -> [
   interleaved(originals[..position], resends) + [last] + of(resends, position)
 }
 
+// Returns the line of each of the source's copies, in order.
+pub fn lines(originals: [RelayCopy], resends: [List<RelayCopy>]) -> List<Int> {
+  claim result == interleaved(originals, resends).map(each => each.line)
+
+  var listed = List<Int>()
+  for position, original in originals {
+    invariant listed == interleaved(originals[..position], resends).map(each => each.line)
+
+    listed.push(original.line)
+    listed.append(of(resends, position).map(each => each.line))
+  }
+
+  listed
+}
+
 // With no limit, nothing is a resend.
 pub spec fn is_resend(later: RelayCopy, original: RelayCopy, limit: Window?) -> Bool {
   limit is some(most) and later.body == original.body and 0 <= later.time - original.time <= most

@@ -36,11 +36,12 @@ fn Field.find(self, body: Str) -> Str? {
 }
 
 // With no `field`, every copy is the nameless sensor's. The names in `own_windows` are bytes, since
-// those on a command line needn't be UTF-8.
+// those on a command line needn't be UTF-8. With no `resend`, every copy is an original.
 pub data Settings {
   window: Window,
   field: Field? = none,
   own_windows: Map<List<u8>, Window> = Map(),
+  resend: Window? = none,
 }
 
 pub fn Settings.sensor_of(self, body: Str) -> Str? {
@@ -58,4 +59,13 @@ pub fn Settings.window_of(self, sensor: Str?) -> Window {
 
   name = sensor else return @window
   @own_windows.get(name.bytes) else @window
+}
+
+// Returns how long after its original a resend can come. Any later than the window, and the two
+// couldn't be in one record.
+pub fn Settings.resend_limit(self, sensor: Str?) -> Window? {
+  claim (result is none) == (@resend is none)
+  claim if @resend is some(given) { result == some(min(given, @window_of(sensor))) }
+
+  min(try @resend, @window_of(sensor))
 }

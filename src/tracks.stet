@@ -1,14 +1,20 @@
 // Matches each sensor on its own. A track is one sensor's grouping, and is given no other's copies.
 import ./archive { RelayCopy }
 import ./grouping { Grouping, Window }
+import ./resends { Resends, Sifted }
 import ./search
 import ./sensors { Settings }
 import ./splitting
 
 // The grouping has only the archives that carried the sensor, since there may be many that didn't.
-// `indexes` has the index of each among all the archives.
-pub type Track { pub readonly grouping: Grouping, pub readonly indexes: List<Size> = [] }
-  claim @indexes.size == @grouping.archives.size
+// `indexes` has the index of each among all the archives. The grouping has their originals, and
+// `resends` has their other copies, each of which belongs to its original's record.
+pub type Track {
+  pub readonly grouping: Grouping,
+  pub readonly indexes: List<Size> = [],
+  pub readonly resends: List<Resends> = [],
+}
+  claim @indexes.size == @resends.size == @grouping.archives.size
   claim every j in 0..@indexes.size {
     every i in 0..j { @indexes[i] < @indexes[j] }
   }
@@ -19,21 +25,31 @@ pub type Track { pub readonly grouping: Grouping, pub readonly indexes: List<Siz
 pub spec fn Track.held(self, index: Int) -> [RelayCopy] {
   at = @indexes.find_where(each => each == index) else return []
   archive = @grouping.archives.get(at) else return []
-  archive.copies
+  listed = @resends.get(at) else return []
+  resends.interleaved(archive.copies, listed)
+}
+
+// Each copy that's held as a resend has its original's body, and is within the limit after it.
+pub spec fn Track.has_true_resends(self, limit: Window?) -> Bool {
+  every at, archive in @grouping.archives {
+    @resends.get(at) is some(listed) and resends.are_resends(archive.copies, listed, limit)
+  }
 }
 
 fn Track.new(window: Window) -> Track { Track { grouping: Grouping.new(window) } }
 
-fn Track.add(edit self, index: Size, take copies: List<RelayCopy>) {
+fn Track.add(edit self, index: Size, take source: Sifted) {
   proved require every earlier in @indexes { earlier < index }
   claim @indexes == old @indexes + [index] and @grouping.window == old @grouping.window
-  claim identical(@grouping, search.add_archive(old @grouping, old copies))
-  claim @held(index) == old copies
+  claim identical(@grouping, search.add_archive(old @grouping, old source.originals))
+  claim @resends == old @resends + [old source.resends]
+  claim @held(index) == (old source).copies()
   claim every other: Int { other == index or @held(other) == (old self).held(other) }
 
   so_far = replace(edit @grouping, Grouping.new(@grouping.window))
-  @grouping = search.add_archive(so_far, copies)
+  @grouping = search.add_archive(so_far, take source.originals)
   @indexes.push(index)
+  @resends.push(take source.resends)
 }
 
 pub type Tracks {
@@ -43,6 +59,7 @@ pub type Tracks {
 }
   // Each sensor is matched with its own window.
   claim every sensor, track in @by_sensor { track.grouping.window == @settings.window_of(sensor) }
+  claim every sensor, track in @by_sensor { track.has_true_resends(@settings.resend_limit(sensor)) }
   claim every _, track in @by_sensor {
     every index in track.indexes { index < @archive_count }
   }
@@ -67,6 +84,11 @@ spec fn Tracks.is_before(self, index: Int, sensor: Text?) -> Bool {
 
 pub spec fn sent_by(settings: Settings, sensor: Text?, copies: [RelayCopy]) -> [RelayCopy] {
   copies.filter(each => settings.sensor_of(each.body) == sensor)
+}
+
+// The copies that are matched, of those that the sensor has in one archive.
+fn originals_of(settings: Settings, sensor: Text?, share: [RelayCopy]) -> List<RelayCopy> {
+  resends.sift(copy share, settings.resend_limit(sensor)).originals
 }
 
 pub fn Tracks.new(take settings: Settings) -> Tracks { Tracks { settings } }
@@ -132,7 +154,10 @@ fn Tracks.add_share(edit self, index: Size, take share: Share) {
 
   claim identical(
     @grouping_of(old share.sensor),
-    search.add_archive((old self).grouping_of(old share.sensor), old share.copies),
+    search.add_archive(
+      (old self).grouping_of(old share.sensor),
+      originals_of(@settings, old share.sensor, old share.copies),
+    ),
   )
 
   // No other sensor's track is touched.
@@ -141,7 +166,8 @@ fn Tracks.add_share(edit self, index: Size, take share: Share) {
   }
 
   window = @settings.window_of(share.sensor)
-  @by_sensor.get_or_insert(share.sensor, Track.new(window)).add(index, take share.copies)
+  source = resends.sift(take share.copies, @settings.resend_limit(share.sensor))
+  @by_sensor.get_or_insert(share.sensor, Track.new(window)).add(index, source)
 }
 
 // Matches the next archive.
@@ -157,13 +183,16 @@ pub fn Tracks.add_archive(edit self, take copies: List<RelayCopy>) {
     every sensor: Text? { @held(index, sensor) == (old self).held(index, sensor) }
   }
 
-  // No sensor affects another: its records follow from its earlier ones and its own copies.
+  // No sensor affects another: its records follow from its earlier ones and its own originals.
   claim every sensor: Text? {
     own = sent_by(@settings, sensor, old copies)
     if own.is_empty() {
       identical(@by_sensor.get(sensor), (old @by_sensor).get(sensor))
     } else {
-      identical(@grouping_of(sensor), search.add_archive((old self).grouping_of(sensor), own))
+      identical(
+        @grouping_of(sensor),
+        search.add_archive((old self).grouping_of(sensor), originals_of(@settings, sensor, own)),
+      )
     }
   }
 
@@ -182,7 +211,10 @@ pub fn Tracks.add_archive(edit self, take copies: List<RelayCopy>) {
     invariant every each in all_shares[..done] {
       identical(
         @grouping_of(each.sensor),
-        search.add_archive((old self).grouping_of(each.sensor), each.copies),
+        search.add_archive(
+          (old self).grouping_of(each.sensor),
+          originals_of(@settings, each.sensor, each.copies),
+        ),
       )
     }
 
@@ -214,7 +246,7 @@ fn Track.add_lines(self, edit lines: [List<Int>]) {
         }
     }
 
-    lines[@indexes[at]].append(archive.copies.map(each => each.line))
+    lines[@indexes[at]].append(resends.lines(archive.copies, @resends[at]))
   }
 }
 
@@ -263,7 +295,8 @@ pub fn Tracks.nameless(self) -> List<Nameless> {
   track = @by_sensor.get(none) else return []
   List.filled_by(track.indexes.size, at => {
     copies = track.grouping.archives[at].copies
-    Nameless { index: track.indexes[at], first_line: copies[0].line, count: copies.size }
+    count = copies.size + track.resends[at].sum(listed => listed.size)
+    Nameless { index: track.indexes[at], first_line: copies[0].line, count }
   })
 }
 

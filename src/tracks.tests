@@ -47,3 +47,22 @@ test "each sensor is matched as if the others weren't there" (
   track = tracks.by_sensor.get(if is_named { "a" } else { none })
   expect (track.map(found => sightings_in(found)) else []) == sightings(alone)
 }
+
+test "only originals are matched, and each sensor's resends are its own" {
+  archives: List<Text> = ["s=a@0 s=b@1 s=a@2 s=a@2", "s=a@0 s=b@1"]
+  expect tracked(by_key(5), archives).record_count() == 4
+  expect tracked(Settings { window: 5, resend: 2 }, archives).record_count() == 3
+  expect tracked(Settings { ..by_key(5), resend: 2 }, archives).record_count() == 2
+}
+
+test "resends are still held, and count as copies with no sensor" {
+  tracks = tracked(Settings { ..by_key(5), resend: 2 }, ["s=a@0 x@0 s=a@1 x@1 x@2 y@2"])
+  expect tracks.lines() == [[1, 2, 3, 4, 5, 6]]
+  expect tracks.nameless() == [Nameless { index: 0, first_line: 2, count: 4 }]
+}
+
+test "a copy that's more than its sensor's window after the original is no resend" {
+  settings = Settings { ..by_key(5), own_windows: Map.of_pairs([(['a'], 2)]), resend: 9 }
+  expect tracked(settings, ["s=a@0 s=a@2 s=b@0 s=b@5"]).record_count() == 2
+  expect tracked(settings, ["s=a@0 s=a@3 s=b@0 s=b@6"]).record_count() == 4
+}
