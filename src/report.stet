@@ -2,14 +2,18 @@
 import io
 import json { Json }
 import ./archive { RelayCopy, RelayTime }
-import ./grouping { Grouping }
+import ./grouping { Grouping, Window }
+import ./resends
 import ./tracks { Track, Tracks }
 
-// Where to find a copy in its grouping.
+// Where to find an original in its grouping.
 data Member { archive: Size, position: Size }
 
+// A copy to print: the member itself, or else the one of its resends with this index.
+data Item { member: Member, resend: Size? }
+
 type Kind = event | unmatched
-data Carrier { relay: Text, line: Int, time: Text, delay_ms: F64 }
+data Carrier { relay: Text, line: Int, time: Text, delay_ms: F64, resend: Bool? }
 
 // `sensor` is left out unless sensors are told apart, and is null for the nameless one.
 data Line is Json { kind: Kind, sensor: Text??, body: Text, copies: List<Carrier> }
@@ -29,11 +33,11 @@ spec fn all_before(members: [Member], archive: Int, position: Int) -> Bool {
   }
 }
 
-// Returns the copies in each record, in the order of their archives.
+// Returns the originals in each record, in the order of their archives.
 fn members_by_record(grouping: Grouping) -> List<List<Member>> {
   claim result.size == grouping.records.size
 
-  // Every copy is listed under its own record, only there, and only once.
+  // Every original is listed under its own record, only there, and only once.
   claim every index, archive in grouping.archives {
     every position, id in archive.records { result[id].has(Member { archive: index, position }) }
   }
@@ -63,65 +67,107 @@ fn members_by_record(grouping: Grouping) -> List<List<Member>> {
   records
 }
 
-fn copy_of(grouping: Grouping, member: Member) -> read RelayCopy {
+fn original_of(grouping: Grouping, member: Member) -> read RelayCopy {
   grouping.archives[member.archive].copies[member.position]
 }
 
-spec fn time_of(member: Member, grouping: Grouping) -> Int {
-  archive = grouping.archives.get(member.archive) else return 0
-  archive.copies.get(member.position)?.time else 0
+fn resends_of(track: Track, member: Member) -> [RelayCopy] {
+  resends.of(track.resends[member.archive], member.position)
 }
 
-// Returns the members in order of delay, and then of archive.
-fn fastest_first(grouping: Grouping, members: [Member]) -> List<Member> {
-  claim is_permutation(result, members)
-  claim if is_by_archive(members) {
-    every j in 0..result.size {
-      every i in 0..j {
-        (time_of(result[i], grouping), result[i].archive)
-          < (time_of(result[j], grouping), result[j].archive)
-      }
+fn copy_of(track: Track, item: Item) -> read RelayCopy {
+  at = item.resend else return original_of(track.grouping, item.member)
+  resends_of(track, item.member)[at]
+}
+
+// The item stands for one of the members, or for one of their resends.
+spec fn belongs(item: Item, track: Track, members: [Member]) -> Bool {
+  members.has(item.member)
+    and if item.resend is some(at) {
+      track.resends.get(item.member.archive) is some(listed)
+        and at < resends.of(listed, item.member.position).size
+    }
+}
+
+spec fn has_no_repeat(items: [Item]) -> Bool {
+  every j in 0..items.size {
+    every i in 0..j { items[i] != items[j] }
+  }
+}
+
+fn with_resends(track: Track, members: [Member]) -> List<Item> {
+  claim every item: Item { result.has(item) == belongs(item, track, members) }
+  claim if is_by_archive(members) { has_no_repeat(result) }
+
+  var items = List<Item>()
+  for member in members {
+    items.push(Item { member, resend: none })
+    for at in 0..resends_of(track, member).size { items.push(Item { member, resend: at }) }
+  }
+
+  items
+}
+
+// Returns the members and their resends in order of delay, then of archive, and then of line.
+fn fastest_first(track: Track, members: [Member]) -> List<Item> {
+  // Each of them is listed, only once, and nothing else is.
+  claim every item: Item { result.has(item) == belongs(item, track, members) }
+  claim if is_by_archive(members) { has_no_repeat(result) }
+  claim every j in 0..result.size {
+    every i in 0..j {
+      a = copy_of(track, result[i])
+      b = copy_of(track, result[j])
+      (a.time, result[i].member.archive, a.line) <= (b.time, result[j].member.archive, b.line)
     }
   }
 
-  members.sorted_by(member => copy_of(grouping, member).time)
+  var items = with_resends(track, members)
+  items.sort_by(item => {
+    relayed = copy_of(track, item)
+    (relayed.time, item.member.archive, relayed.line)
+  })
+
+  items
 }
 
-fn line_for(
-  track: Track,
-  take sensor: Text??,
-  relays: [Text],
-  id: Size,
-  members: [Member],
-) -> Line {
+fn line_for(track: Track, take sensor: Text??, relays: [Text], id: Size, items: [Item]) -> Line {
   claim result.sensor == old sensor
   claim result.body == track.grouping.records[id].body
-  claim (result.kind == :event) == (members.size >= 2)
-  claim result.copies.size == members.size
-  claim every at, member in members {
+  claim (result.kind == :event) == any a in items {
+    any b in items { a.member.archive != b.member.archive }
+  }
+
+  claim result.copies.size == items.size
+  claim every at, item in items {
     carrier = result.copies[at]
-    original = track.grouping.archives[member.archive].copies[member.position]
-    carrier.relay == relays[track.indexes[member.archive]]
-      and carrier.line == original.line
-      and carrier.time == original.stamp
-      and identical(
-        carrier.delay_ms,
-        F64(original.time - track.grouping.records[id].earliest) / 1e6,
-      )
+    (archive, position) = (item.member.archive, item.member.position)
+    relayed = if item.resend is some(turn) {
+      track.resends[archive][position][turn]
+    } else {
+      track.grouping.archives[archive].copies[position]
+    }
+
+    carrier.relay == relays[track.indexes[archive]]
+      and carrier.line == relayed.line
+      and carrier.time == relayed.stamp
+      and identical(carrier.delay_ms, F64(relayed.time - track.grouping.records[id].earliest) / 1e6)
+      and carrier.resend == if item.resend is none { none } else { some(true) }
   }
 
   record = track.grouping.records[id]
-  copies = members.map(member => {
-    relayed = copy_of(track.grouping, member)
+  copies = items.map(item => {
+    relayed = copy_of(track, item)
     Carrier {
-      relay: relays[track.indexes[member.archive]],
+      relay: relays[track.indexes[item.member.archive]],
       line: relayed.line,
       time: relayed.stamp,
       delay_ms: F64(relayed.time - record.earliest) / nanos_per_ms,
+      resend: item.resend.map(_ => true),
     }
   })
 
-  kind: Kind = if members.size > 1 { :event } else { :unmatched }
+  is_shared = items.any(item => item.member.archive != items[0].member.archive)
+  kind: Kind = if is_shared { :event } else { :unmatched }
   Line { kind, sensor, body: record.body, copies }
 }
 
@@ -178,7 +224,7 @@ fn in_order(tracks: Tracks, members: [List<List<Member>>]) -> List<Entry> {
       entries.push(Entry {
         earliest: record.earliest,
         first_archive: track.indexes[first.archive],
-        first_line: copy_of(track.grouping, first).line,
+        first_line: original_of(track.grouping, first).line,
         track: position,
         id,
       })
@@ -191,7 +237,7 @@ fn in_order(tracks: Tracks, members: [List<List<Member>>]) -> List<Entry> {
 
 fn text_for(tracks: Tracks, relays: [Text], members: [List<List<Member>>], entry: Entry) -> Text {
   spec own = tracks.by_sensor.value_at(entry.track)
-  spec listed = fastest_first(own.grouping, members[entry.track][entry.id])
+  spec listed = fastest_first(own, members[entry.track][entry.id])
   spec name = tracks.by_sensor.key_at(entry.track)
   claim result
     == if tracks.settings.field is none {
@@ -207,7 +253,7 @@ fn text_for(tracks: Tracks, relays: [Text], members: [List<List<Member>>], entry
     some(tracks.by_sensor.key_at(entry.track))
   }
 
-  carriers = fastest_first(track.grouping, members[entry.track][entry.id])
+  carriers = fastest_first(track, members[entry.track][entry.id])
   "{json.encode(line_for(track, sensor, relays, entry.id, carriers))}\n"
 }
 
@@ -228,24 +274,11 @@ pub fn print(tracks: Tracks, relays: [Text]) {
 }
 
 // No record is printed without a copy, and its delays count from the one that's printed first.
-pub proof fn delays_start_at_first_copy(grouping: Grouping, id: Size) {
-  require id < grouping.records.size
-  claim if members_by_record(grouping) returns listed {
-    if fastest_first(grouping, listed[id]) returns members {
-      members.size > 0 and time_of(members[0], grouping) == grouping.records[id].earliest
+pub proof fn delays_start_at_first_copy(track: Track, limit: Window?, id: Size) {
+  require track.has_true_resends(limit), id < track.grouping.records.size
+  claim if members_by_record(track.grouping) returns listed {
+    if fastest_first(track, listed[id]) returns items {
+      items.size > 0 and copy_of(track, items[0]).time == track.grouping.records[id].earliest
     }
-  }
-
-  if members_by_record(grouping) returns listed {
-    earliest = grouping.records[id].earliest
-    prove every index, archive in grouping.archives {
-      every position, record in archive.records {
-        if record == id and archive.copies[position].time == earliest {
-          any member in listed[id] { time_of(member, grouping) == earliest }
-        }
-      }
-    }
-
-    prove every member in listed[id] { time_of(member, grouping) >= earliest }
   }
 }

@@ -4,8 +4,8 @@ import ./sensors { Field, Settings }
 
 with Stdout = FakeStdout {}
 
-fn lines_of(north: Str, south: Str, field: Field? = none) -> List<Text> {
-  var tracks = Tracks.new(Settings { window: 5_000_000, field })
+fn lines_of(north: Str, south: Str, field: Field? = none, resend: Window? = none) -> List<Text> {
+  var tracks = Tracks.new(Settings { window: 5_000_000, field, resend })
   for words in [north, south] { tracks.add_archive(copies_of(words)) }
   print(tracks, ["north", "south"])
   Stdout.out.utf8_lossy().lines().map(line => Text(line))
@@ -33,4 +33,18 @@ test "records come in order of their earliest time, and ties by archive and line
 test "copies with equal delays are in order of name" {
   expect json.decode<Line>(lines_of("a@7", "a@7")[0]).copies.map(each => each.relay)
     == ["north", "south"]
+}
+
+test "a resend is marked, and one relay's copies make no event" {
+  expect lines_of("a@0 a@1000000", "", resend: 1_000_000) == [
+    `{"kind":"unmatched","body":"a","copies":[{"relay":"north","line":1,"time":"0","delay_ms":0},`
+      + `{"relay":"north","line":2,"time":"1000000","delay_ms":1,"resend":true}]}`,
+  ]
+}
+
+test "resends go among the other copies by delay, then name, then line" {
+  line = json.decode<Line>(lines_of("a@1 a@3 a@2 a@2", "a@0 a@2 a@1", resend: 2)[0])
+  expect line.kind == :event
+  expect line.copies.map(each => "{each.relay}:{each.line}").join(" ")
+    == "south:1 north:1 south:3 north:3 north:4 south:2 north:2"
 }
