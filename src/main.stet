@@ -165,6 +165,11 @@ fn main() -> u8 {
     every _, track in tracks.by_sensor { splitting.has_no_split(track.grouping) }
   }
 
+  // No resend takes a record beyond its window.
+  claim before report.print(tracks, _) {
+    every _, track in tracks.by_sensor { track.is_on_time() }
+  }
+
   // They have every copy that a reader parsed, whatever happened on the way to the matcher.
   claim before report.print(tracks, _) {
     last readers.read_all returned reads and every receipt in reads.receipts {
@@ -203,6 +208,7 @@ fn main() -> u8 {
   // A failed lookup is usually reported by that archive's reader, along with the other failures.
   if repeat is :unknown(e) { return complain(exit_bad_argument, e.unquoted()) }
 
+  matcher.finish()
   if not matcher.has_matched(outcomes.receipts) {
     panic("copies went missing between a reader and the matcher")
   }
