@@ -1,4 +1,4 @@
-// relay-dedup --window TIME [--sensor FIELD [--window-for NAME=TIME]...] ARCHIVE...
+// relay-dedup --window TIME [--resend TIME] [--sensor FIELD [--window-for NAME=TIME]...] ARCHIVE...
 //
 // Groups the copies in relay archives into events, and prints one line of JSON for each.
 import cli
@@ -22,7 +22,8 @@ type Archives = List<cli.File> where it.size > 0
 // Groups the copies in relay archives into events, and prints one line of JSON for each.
 // Each line of an archive is an RFC 3339 relay time, a space and a body.
 data Options {
-  window: WindowOption,  // how far apart the copies of an event can be, such as 5s or 250ms
+  window: WindowOption,   // how far apart the copies of an event can be, such as 5s or 250ms
+  resend: WindowOption?,  // take a repeat that comes this soon in one archive for a resend
   // match each sensor on its own, named by a word's number or a key such as id=
   sensor: cli.AnyText?,
   window_for: List<cli.AnyText>,  // give one sensor its own window
@@ -31,6 +32,7 @@ data Options {
 
 Options is cli.Cli {
   window as "-w --window TIME",
+  resend as "--resend TIME",
   sensor as "--sensor FIELD",
   window_for as "--window-for NAME=TIME",
   archives as "ARCHIVE"
@@ -72,10 +74,19 @@ fn parse_own_window(text: Str) -> (Str, Window) {
 
 fn settings_from(options: Options) -> Settings {
   claim if succeeds { result.window == options.window.micros() * 1000 }
+  claim if succeeds {
+    if options.resend is some(given) {
+      result.resend is some(limit) and limit == given.micros() * 1000
+    } else {
+      result.resend is none
+    }
+  }
+
   claim if succeeds { (result.field is none) == (options.sensor is none) }
   claim if succeeds { result.own_windows.size == options.window_for.size }
 
   var settings = Settings { window: in_nanos(options.window) }
+  if options.resend is some(given) { settings.resend = in_nanos(given) }
   if options.sensor is some(field) {
     settings.field = parse_field(field.text())
   } else if not options.window_for.is_empty() {

@@ -238,17 +238,19 @@ test "whatever fails, a file that's named twice is never matched with itself" wi
   })
 }
 
-table Mistake | arguments: Str              | message: Str {
-  no_window   | "north"                     | "--window"
-  no_unit     | "-w 5 north"                | "--window"
-  negative    | "--window=-1s north"        | "--window has to be a length of time"
-  too_fine    | "-w 1500ns north"           | "--window has to be a length of time"
-  no_archive  | "-w 1s"                     | "ARCHIVE"
-  repeated    | "-w 1s north south ./north" | "./north and north are the same archive"
-  bare_key    | "-w 1s --sensor id north"   | "--sensor has to be a word's number"
-  word_zero   | "-w 1s --sensor 0 north"    | "--sensor has to be a word's number"
-  empty_field | "-w 1s --sensor '' north"   | "--sensor has to be a word's number"
-  no_field    | "-w 1s north --sensor"      | "--sensor needs a value"
+table Mistake | arguments: Str                    | message: Str {
+  no_window   | "north"                           | "--window"
+  no_unit     | "-w 5 north"                      | "--window"
+  negative    | "--window=-1s north"              | "--window has to be a length of time"
+  too_fine    | "-w 1500ns north"                 | "--window has to be a length of time"
+  no_archive  | "-w 1s"                           | "ARCHIVE"
+  repeated    | "-w 1s north south ./north"       | "./north and north are the same archive"
+  bare_key    | "-w 1s --sensor id north"         | "--sensor has to be a word's number"
+  word_zero   | "-w 1s --sensor 0 north"          | "--sensor has to be a word's number"
+  empty_field | "-w 1s --sensor '' north"         | "--sensor has to be a word's number"
+  no_field    | "-w 1s north --sensor"            | "--sensor needs a value"
+  bad_resend  | "--window 5s --resend soon north" | "--resend has to be a length of time"
+  no_resend   | "-w 1s north --resend"            | "--resend needs a value"
 }
 
 test "a wrong command line is refused" with scenarios {
@@ -276,7 +278,7 @@ test "whatever fails, a run that succeeds has printed everything" with scenarios
   })
 }
 
-data PrintedCopy { relay: Text, line: Int, time: Text, delay_ms: F64 }
+data PrintedCopy { relay: Text, line: Int, time: Text, delay_ms: F64, resend: Bool? }
 data PrintedRecord is Json { kind: Text, body: Text, copies: List<PrintedCopy> }
 
 fn delays_of(arguments: Str) -> List<List<F64>> {
@@ -669,5 +671,203 @@ test "a run that fails warns of no sensor" with scenarios {
   with_tool(() => {
     expect run_command("-w 1s --sensor id= --window-for a=1s {archives}")
       == run_command("-w 1s {archives}")
+  })
+}
+
+test "a resend is listed in its original's record" with scenarios {
+  stdout = lines_of([
+    `{"kind":"event","body":"gauge-7 level=3.1","copies":[`
+      + `{"relay":"north.log","line":1,"time":"2027-01-07T08:00:00Z","delay_ms":0},`
+      + `{"relay":"north.log","line":2,"time":"2027-01-07T08:00:00.2Z","delay_ms":200,"resend":true},`
+      + `{"relay":"south.log","line":1,"time":"2027-01-07T08:00:00.25Z","delay_ms":250}]}`,
+    `{"kind":"event","body":"gate-2 open","copies":[`
+      + `{"relay":"north.log","line":3,"time":"2027-01-07T08:00:02Z","delay_ms":0},`
+      + `{"relay":"south.log","line":2,"time":"2027-01-07T08:00:02.1Z","delay_ms":100}]}`,
+  ])
+  with_tool(() => {
+    write_file("north.log", lines_of([
+      "2027-01-07T08:00:00Z gauge-7 level=3.1",
+      "2027-01-07T08:00:00.2Z gauge-7 level=3.1",
+      "2027-01-07T08:00:02Z gate-2 open",
+    ]))
+    write_file("south.log", lines_of([
+      "2027-01-07T08:00:00.25Z gauge-7 level=3.1",
+      "2027-01-07T08:00:02.1Z gate-2 open",
+    ]))
+    result = run_command("--window 5s --resend 500ms north.log south.log")
+    expect result == CommandResult { stdout }
+  })
+}
+
+test "resends count from the original, to the last nanosecond, and make no event" with scenarios {
+  stdout = lines_of([
+    `{"kind":"unmatched","body":"gate-2 open","copies":[`
+      + `{"relay":"north.log","line":1,"time":"2027-01-07T08:00:00Z","delay_ms":0},`
+      + `{"relay":"north.log","line":3,"time":"2027-01-07T08:00:00.3Z","delay_ms":300,"resend":true},`
+      + `{"relay":"north.log","line":4,"time":"2027-01-07T08:00:00.5Z","delay_ms":500,"resend":true}]}`,
+    `{"kind":"unmatched","body":"gate-2 open","copies":[`
+      + `{"relay":"north.log","line":5,"time":"2027-01-07T08:00:00.500000001Z","delay_ms":0},`
+      + `{"relay":"north.log","line":6,"time":"2027-01-07T08:00:00.9Z","delay_ms":399.999999,"resend":true}]}`,
+  ])
+  with_tool(() => {
+    write_file("north.log", lines_of([
+      "2027-01-07T08:00:00Z gate-2 open",
+      "",
+      "2027-01-07T08:00:00.3Z gate-2 open",
+      "2027-01-07T08:00:00.5Z gate-2 open",
+      "2027-01-07T08:00:00.500000001Z gate-2 open",
+      "2027-01-07T08:00:00.9Z gate-2 open",
+    ]))
+    result = run_command("--window 5s --resend 500ms north.log")
+    expect result == CommandResult { stdout }
+  })
+}
+
+test "another body in between ends the resends" with scenarios {
+  stdout = lines_of([
+    `{"kind":"event","body":"gauge-7 level=3.1","copies":[`
+      + `{"relay":"north.log","line":1,"time":"2027-01-07T08:00:00Z","delay_ms":0},`
+      + `{"relay":"south.log","line":1,"time":"2027-01-07T08:00:00.05Z","delay_ms":50}]}`,
+    `{"kind":"event","body":"gate-2 open","copies":[`
+      + `{"relay":"north.log","line":2,"time":"2027-01-07T08:00:00.1Z","delay_ms":0},`
+      + `{"relay":"south.log","line":2,"time":"2027-01-07T08:00:00.15Z","delay_ms":50}]}`,
+    `{"kind":"unmatched","body":"gauge-7 level=3.1","copies":[`
+      + `{"relay":"north.log","line":3,"time":"2027-01-07T08:00:00.2Z","delay_ms":0}]}`,
+  ])
+  with_tool(() => {
+    write_file("north.log", lines_of([
+      "2027-01-07T08:00:00Z gauge-7 level=3.1",
+      "2027-01-07T08:00:00.1Z gate-2 open",
+      "2027-01-07T08:00:00.2Z gauge-7 level=3.1",
+    ]))
+    write_file("south.log", lines_of([
+      "2027-01-07T08:00:00.05Z gauge-7 level=3.1",
+      "2027-01-07T08:00:00.15Z gate-2 open",
+    ]))
+    result = run_command("--window 5s --resend 500ms north.log south.log")
+    expect result == CommandResult { stdout }
+  })
+}
+
+test "but not if it's another sensor's" with scenarios {
+  stdout = lines_of([
+    `{"kind":"event","sensor":"gauge-7","body":"gauge-7 level=3.1","copies":[`
+      + `{"relay":"north.log","line":1,"time":"2027-01-07T08:00:00Z","delay_ms":0},`
+      + `{"relay":"south.log","line":1,"time":"2027-01-07T08:00:00.05Z","delay_ms":50},`
+      + `{"relay":"north.log","line":3,"time":"2027-01-07T08:00:00.2Z","delay_ms":200,"resend":true}]}`,
+    `{"kind":"event","sensor":"gate-2","body":"gate-2 open","copies":[`
+      + `{"relay":"north.log","line":2,"time":"2027-01-07T08:00:00.1Z","delay_ms":0},`
+      + `{"relay":"south.log","line":2,"time":"2027-01-07T08:00:00.15Z","delay_ms":50}]}`,
+  ])
+  with_tool(() => {
+    write_file("north.log", lines_of([
+      "2027-01-07T08:00:00Z gauge-7 level=3.1",
+      "2027-01-07T08:00:00.1Z gate-2 open",
+      "2027-01-07T08:00:00.2Z gauge-7 level=3.1",
+    ]))
+    write_file("south.log", lines_of([
+      "2027-01-07T08:00:00.05Z gauge-7 level=3.1",
+      "2027-01-07T08:00:00.15Z gate-2 open",
+    ]))
+    result = run_command("--window 5s --resend 500ms --sensor 1 north.log south.log")
+    expect result == CommandResult { stdout }
+  })
+}
+
+test "with a TIME of 0s, only a copy with the same time is a resend" with scenarios {
+  stdout = lines_of([
+    `{"kind":"event","body":"gate-2 open","copies":[`
+      + `{"relay":"north.log","line":1,"time":"2027-01-07T08:00:00Z","delay_ms":0},`
+      + `{"relay":"north.log","line":2,"time":"2027-01-07T08:00:00Z","delay_ms":0,"resend":true},`
+      + `{"relay":"south.log","line":1,"time":"2027-01-07T08:00:00Z","delay_ms":0},`
+      + `{"relay":"south.log","line":2,"time":"2027-01-07T08:00:00Z","delay_ms":0,"resend":true}]}`,
+    `{"kind":"unmatched","body":"gate-2 open","copies":[`
+      + `{"relay":"north.log","line":3,"time":"2027-01-07T08:00:00.001Z","delay_ms":0}]}`,
+  ])
+  with_tool(() => {
+    write_file("south.log", lines_of([
+      "2027-01-07T08:00:00Z gate-2 open",
+      "2027-01-07T08:00:00Z gate-2 open",
+    ]))
+    write_file("north.log", lines_of([
+      "2027-01-07T08:00:00Z gate-2 open",
+      "2027-01-07T08:00:00Z gate-2 open",
+      "2027-01-07T08:00:00.001Z gate-2 open",
+    ]))
+    result = run_command("--window 5s --resend 0s south.log north.log")
+    expect result == CommandResult { stdout }
+  })
+}
+
+test "a copy that's earlier than the original is no resend" with scenarios {
+  stdout = lines_of([
+    `{"kind":"unmatched","body":"gate-2 open","copies":[`
+      + `{"relay":"north.log","line":2,"time":"2027-01-07T08:00:00.9Z","delay_ms":0}]}`,
+    `{"kind":"event","body":"gate-2 open","copies":[`
+      + `{"relay":"north.log","line":1,"time":"2027-01-07T08:00:01Z","delay_ms":0},`
+      + `{"relay":"south.log","line":1,"time":"2027-01-07T08:00:01Z","delay_ms":0}]}`,
+  ])
+  with_tool(() => {
+    write_file("north.log", lines_of([
+      "2027-01-07T08:00:01Z gate-2 open",
+      "2027-01-07T08:00:00.9Z gate-2 open",
+    ]))
+    write_file("south.log", lines_of(["2027-01-07T08:00:01Z gate-2 open"]))
+    result = run_command("--window 5s --resend 500ms north.log south.log")
+    expect result == CommandResult { stdout }
+  })
+}
+
+test "a resend with no sensor counts in the warning" with scenarios {
+  stdout = lines_of([
+    `{"kind":"unmatched","sensor":null,"body":"boot","copies":[`
+      + `{"relay":"north.log","line":1,"time":"2027-01-07T08:00:00Z","delay_ms":0},`
+      + `{"relay":"north.log","line":3,"time":"2027-01-07T08:00:00.2Z","delay_ms":200,"resend":true}]}`,
+    `{"kind":"event","sensor":"7","body":"id=7 ok","copies":[`
+      + `{"relay":"north.log","line":2,"time":"2027-01-07T08:00:00.1Z","delay_ms":0},`
+      + `{"relay":"south.log","line":1,"time":"2027-01-07T08:00:00.15Z","delay_ms":50},`
+      + `{"relay":"south.log","line":2,"time":"2027-01-07T08:00:00.3Z","delay_ms":200,"resend":true}]}`,
+  ])
+  with_tool(() => {
+    write_file("north.log", lines_of([
+      "2027-01-07T08:00:00Z boot",
+      "2027-01-07T08:00:00.1Z id=7 ok",
+      "2027-01-07T08:00:00.2Z boot",
+    ]))
+    write_file("south.log", lines_of([
+      "2027-01-07T08:00:00.15Z id=7 ok",
+      "2027-01-07T08:00:00.3Z id=7 ok",
+    ]))
+    result = run_command("--window 5s --resend 1s --sensor id= north.log south.log")
+    expect result == CommandResult { stdout, stderr: no_sensor("north.log:1", 2) }
+  })
+}
+
+test "a resend's TIME is accepted just if --window's would be" with scenarios {
+  time = each("0", "5", "1000ns", "1500ns", "-1s", "1min 30s", "36000y", "37000y", "")
+  with_tool(() => {
+    expect run_command("-w 1s '--resend={time}' south").exit_code
+      == run_command("'--window={time}' south").exit_code
+  })
+}
+
+test "a resend that's last in an archive may be cut off too" with scenarios {
+  with_tool(() => {
+    write_file("a", "2027-01-07T08:00:00Z x\n2027-01-07T08:00:01Z x")
+    expect delays_of("-w 5s --resend 0s --resend 1s a") == [[0.0, 1000.0]]
+    expect run_command("-w 5s --resend 1s a").stderr == warning("a:2")
+  })
+}
+
+test "a resend stays in its record until the window's last nanosecond" with scenarios {
+  row = each(Edge.all)
+  (early, late) = each(("a", "b"), ("b", "a"))
+  arguments = each("-w {row.window}", "-w 2h --sensor 1 --window-for x={row.window}")
+  with_tool(() => {
+    write_file(early, "2027-01-07T08:00:00Z x")
+    write_file(late, "2027-01-07T{row.edge}Z x\n2027-01-07T{row.edge}Z x")
+    expect delays_of("{arguments} --resend 1s a b") == [[0.0, row.delay_ms, row.delay_ms]]
+    write_file(late, "2027-01-07T{row.edge}Z x\n2027-01-07T{row.beyond}Z x")
+    expect delays_of("{arguments} --resend 1s a b") == [[0.0, row.delay_ms], [0.0]]
   })
 }
