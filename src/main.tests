@@ -2,7 +2,7 @@
 import json { Json }
 import server/scenarios { CommandResult, run_command, start_command, write_file }
 import ./rulebook { Sighting }
-import ./samples { Digit, Drawn, copies_of, deal, in_archive_format }
+import ./samples { Digit, Drawn, Gap, Resent, copies_of, deal, deal_resent, in_archive_format }
 
 const north = """
   2027-01-07T08:00:00Z gauge-7 level=3.1
@@ -331,7 +331,8 @@ test "alarms that a relay lost don't split the heartbeats, crowded or not" with 
 // Checks that a printed record is true to the archives, which are named by their indexes.
 fn checked_record(line: Str, archives: [Text]) -> List<Sighting> {
   record = json.decode<PrintedRecord>(line)
-  expect record.kind == if record.copies.size == 1 { "unmatched" } else { "event" }
+  relays = Set.of(record.copies.map(each => copy each.relay))
+  expect record.kind == if relays.size == 1 { "unmatched" } else { "event" }
 
   var sightings = List<Sighting>()
   for printed in record.copies {
@@ -624,12 +625,12 @@ fn warnings_for(sent: [Sent]) -> Text {
   if sent.any(one => one.sender == :a) { warnings } else { warnings + no_archive("a") }
 }
 
-test "no sensor affects another" (sent: List<Sent>, window: Digit, own: Digit) with scenarios {
+fn expect_sensors_apart(sent: [Sent], window: Digit, own: Digit, more: Str) {
   with_tool(() => {
     write_sent(sent, _ => true)
-    result = run_command("-w {window}s --sensor s= --window-for a={own}s 0 1 2")
+    result = run_command("-w {window}s --sensor s= --window-for a={own}s 0 1 2 {more}")
     expect result.exit_code == 0 and result.stderr == warnings_for(sent)
-    expect run_command("2 --window-for a={own}s 0 --sensor s= 1 -w {window}s") == result
+    expect run_command("{more} 2 --window-for a={own}s 0 --sensor s= 1 -w {window}s") == result
 
     records = result.stdout.lines().map(line => json.decode<PrintedRecord>(line).copies)
     expect records.sum(copies => copies.size) == sent.size
@@ -639,12 +640,21 @@ test "no sensor affects another" (sent: List<Sent>, window: Digit, own: Digit) w
 
     for sender in Sender.all {
       write_sent(sent, one => one.sender == sender)
-      alone = run_command("-w {if sender == :a { own } else { window }}s 0 1 2")
+      alone = run_command("-w {if sender == :a { own } else { window }}s 0 1 2 {more}")
       member = `"sensor":` + "{sender.json},"
       its_own = result.stdout.lines().filter(line => line.contains(member))
       expect lines_of(its_own.map(line => line.replace(member, ""))) == alone.stdout
     }
   })
+}
+
+test "no sensor affects another" (sent: List<Sent>, window: Digit, own: Digit) with scenarios {
+  expect_sensors_apart(sent, window, own, "")
+}
+
+test "nor does it with --resend" (sent: List<Sent>, window: Digit, own: Digit, resend: Digit)
+    with scenarios {
+  expect_sensors_apart(sent, window, own, "--resend {resend}s")
 }
 
 test "whichever reader is faster, the warnings come by kind and then by name" with scenarios {
@@ -869,5 +879,100 @@ test "a resend stays in its record until the window's last nanosecond" with scen
     expect delays_of("{arguments} --resend 1s a b") == [[0.0, row.delay_ms, row.delay_ms]]
     write_file(late, "2027-01-07T{row.edge}Z x\n2027-01-07T{row.beyond}Z x")
     expect delays_of("{arguments} --resend 1s a b") == [[0.0, row.delay_ms], [0.0]]
+  })
+}
+
+// A record's copies, in the order that they're printed, and whether each is marked as a resend.
+type Marked = List<(Sighting, Bool)>
+
+fn marked_records(arguments: Str, archives: [Text]) -> List<Marked> {
+  result = run_command(arguments)
+  expect result.exit_code == 0 and result.stderr == ""
+  result.stdout.lines().map(line => {
+    copies = json.decode<PrintedRecord>(line).copies
+    expect copies.all(one => one.resend != false)
+    sightings = checked_record(line, archives)
+    List.filled_by(copies.size, at => (sightings[at], copies[at].resend == true))
+  })
+}
+
+// The ticket's words, with no regard for late resends: matches the archives with the resends' lines
+// blank, and then lists each resend with its original.
+fn by_the_ticket(archives: [Text], window: Int, resend: Int) -> List<Marked> {
+  originals = archives.map(words => rulebook.original_lines(copies_of(words), resend))
+  for index, words in archives {
+    var contents = ""
+    for at, line in in_archive_format(words).lines() {
+      contents.add(if originals[index][at] == at + 1 { "{line}\n" } else { "\n" })
+    }
+
+    write_file("{index}", contents)
+  }
+
+  marked_records("-w {window}s 0 1 2", archives).map(record => {
+    var all = copy record
+    for (original, _) in record {
+      for at, one in copies_of(archives[original.archive]) {
+        if originals[original.archive][at] == original.line and one.line != original.line {
+          all.push((Sighting { ..original, line: one.line, time: one.time }, true))
+        }
+      }
+    }
+
+    all.sorted_by(((one, _)) => (one.time, one.archive, one.line))
+  })
+}
+
+test "unless one is late, resends are listed just as the ticket says" (
+  drawn: List<Resent>,
+  window: Digit,
+  resend: Gap,
+) with scenarios {
+  archives = deal_resent(drawn, 3)
+  wide = window * each(1, 3)
+  with_tool(() => {
+    expected = by_the_ticket(archives, wide, resend)
+    is_on_time =
+      expected.all(record => record.all(((one, _)) => one.time - record[0].0.time <= wide))
+    for index, words in archives { write_file("{index}", in_archive_format(words)) }
+    records = marked_records("-w {wide}s --resend {resend}s 0 1 2", archives)
+    expect (records == expected) == is_on_time
+  })
+}
+
+test "what's printed with --resend keeps every rule, even if some are late" (
+  drawn: List<Resent>,
+  window: Digit,
+  resend: Gap,
+) with scenarios {
+  archives = deal_resent(drawn, 3)
+  with_tool(() => {
+    for index, words in archives { write_file("{index}", in_archive_format(words)) }
+    records = marked_records("-w {window}s --resend {resend}s 0 1 2", archives)
+    expect marked_records("-w {window}s --resend {resend}s 2 0 1", archives) == records
+
+    copy_count = archives.sum(words => copies_of(words).size)
+    printed = records.flat_map(record => record.map(((one, _)) => (one.archive, one.line)))
+    expect printed.size == copy_count and Set.of(printed).size == copy_count
+
+    whole = records.map(record => record.map(((one, _)) => one))
+    expect whole.all(record => record.all(a => record.all(b => a.time - b.time <= window)))
+
+    originals = records.map(record => record.filter(one => not one.1).map(one => one.0))
+    expect originals.all(record => rulebook.is_one_event(record, window))
+    expect not rulebook.has_crossing(originals)
+    expect not rulebook.has_split_event(originals, window)
+    expect rulebook.is_in_order(originals)
+
+    // Only other resends come between a resend and its original.
+    for at, record in records {
+      for (one, is_resend) in record {
+        original = originals[at].first_where(other => other.archive == one.archive)
+          else panic("a resend has an original")
+        expect is_resend == (one.line > original.line) and 0 <= one.time - original.time <= resend
+        expect not is_resend
+          or whole[at].any(other => other.archive == one.archive and other.line == one.line - 1)
+      }
+    }
   })
 }

@@ -78,6 +78,14 @@ test "nor with several sensors" (drawn: List<Drawn>, window: Digit) {
   )
 }
 
+test "nor with resends" {
+  expect_same_as_one_reader(Settings { window: 4 * second, resend: 2 * second }, [
+    "a@0 a@1 b@1 c@2 c@2 a@3",
+    "b@3 b@5 a@4 c@5",
+    "c@6 a@7 a@8 b@5",
+  ])
+}
+
 test "an archive waits for those before it" {
   var matcher = Matcher.new(Settings { window: 5 })
   for (index, matched) in [(2, 0), (0, 1), (1, 3)] {
@@ -94,7 +102,8 @@ type Mishap = dropped | cut(keep: Digit) | skipped(at: Digit) | overwritten(at: 
 
 test "copies that go missing before they're matched are noticed" (mishap: Mishap) {
   Fs.files["relay"] = in_archive_format("a@0 b@0 ".repeat(6)).into_bytes()
-  var matcher = Matcher.new(Settings { window: 5, field: each(none, some(Field.word(1))) })
+  field = each(none, some(Field.word(1)))
+  var matcher = Matcher.new(Settings { window: 5, field, resend: each(none, some(5)) })
   outcomes = readers.read_all(["./relay"], delivery => {
     var copies = copy delivery.copies.value
     match mishap {

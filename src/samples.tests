@@ -51,6 +51,22 @@ pub fn deal(drawn: [Drawn], archive_count: Size) -> List<Text> {
   archives
 }
 
+// A generated copy that may come twice more, soon after.
+pub data Resent { first: Drawn, second: Gap?, third: Gap? }
+pub type Gap = Int where 0 <= it <= 3
+
+pub fn deal_resent(drawn: [Resent], archive_count: Size) -> List<Text> {
+  var archives = List<Text>.filled(archive_count, "")
+  for one in drawn {
+    for gap in [some(0), one.second, one.third] {
+      time = one.first.time + (gap else continue)
+      archives[one.first.archive % archive_count].add("{one.first.body.name}@{time} ")
+    }
+  }
+
+  archives
+}
+
 // Spells words like those that `copies_of` reads as an archive, with their times as seconds.
 pub fn in_archive_format(words: Str) -> Text {
   copies_of(words)
