@@ -1,0 +1,48 @@
+#!/bin/sh
+# Runs the built program, $PROGRAM, with --resend on a million copies at a time.
+set -eu
+
+stamps='function put(ms, body) {
+  printf "2027-01-07T%02d:%02d:%02d.%03dZ %s\n",
+    int(ms / 3600000), int(ms / 60000) % 60, int(ms / 1000) % 60, ms % 1000, body
+}'
+
+# expect_counts 'RECORDS COPIES RESENDS' ARGUMENT...
+expect_counts() {
+  expected=$1
+  shift
+  timeout 50 "$PROGRAM" "$@" > out
+  got=$(awk '{ copies += gsub(/"relay":/, ""); resends += gsub(/"resend":true/, "") }
+    END { print NR, copies, resends }' out)
+  [ "$got" = "$expected" ] || { echo "$*: expected $expected, but got $got"; exit 1; }
+}
+
+# Four relays, 30 ms apart, each have another 2% of their copies resent after 50 ms.
+for relay in 0 1 2 3; do
+  awk -v relay=$relay "$stamps"'BEGIN {
+    for (event = 0; event < 250000; event++) {
+      body = "id=" event % 200 " level=" event
+      put(event * 100 + relay * 30, body)
+      if (event % 50 == relay) put(event * 100 + relay * 30 + 50, body)
+    }
+  }' > "relay$relay"
+done
+expect_counts '250000 1020000 20000' --window 5s --resend 500ms relay*
+expect_counts '250000 1020000 20000' --window 5s --resend 500ms --sensor id= relay*
+
+# In a narrow window, the resends of the two slower relays are late.
+expect_counts '260000 1020000 10000' --window 100ms --resend 50ms relay*
+
+# One original has all the other copies.
+yes '2027-01-07T08:00:00Z stuck' | head -n 1000000 > stuck
+expect_counts '1 1000000 999999' --window 5s --resend 0s stuck
+
+# Each late resend matches the next original, whose own resend is then late. This would take hours
+# if each of them had a round to itself.
+for relay in 0 1; do
+  awk -v relay=$relay "$stamps"'BEGIN {
+    if (relay == 0) put(0, "a")
+    for (pair = 2 - relay; pair <= 200000; pair += 2) { put(11 * pair - 2, "a"); put(11 * pair, "a") }
+  }' > "chain$relay"
+done
+expect_counts '200001 400001 0' --window 10ms --resend 2ms chain*
