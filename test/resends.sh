@@ -12,8 +12,7 @@ expect_counts() {
   expected=$1
   shift
   timeout 50 "$PROGRAM" "$@" > out
-  got=$(awk '{ copies += gsub(/"relay":/, ""); resends += gsub(/"resend":true/, "") }
-    END { print NR, copies, resends }' out)
+  got=$(echo $(wc -l < out) $(grep -oF '"relay":' out | wc -l) $(grep -oF '"resend":true' out | wc -l))
   [ "$got" = "$expected" ] || { echo "$*: expected $expected, but got $got"; exit 1; }
 }
 
