@@ -100,9 +100,22 @@ fn with_resends(track: Track, members: [Member]) -> List<Item> {
   claim if is_by_archive(members) { has_no_repeat(result) }
 
   var items = List<Item>()
-  for member in members {
+  for done, member in members {
+    invariant every item: Item { items.has(item) == belongs(item, track, members[..done]) }
+    invariant if is_by_archive(members) { has_no_repeat(items) }
+
     items.push(Item { member, resend: none })
-    for at in 0..resends_of(track, member).size { items.push(Item { member, resend: at }) }
+    for at in 0..resends_of(track, member).size {
+      invariant every item: Item {
+        items.has(item)
+          == (belongs(item, track, members[..done])
+            or (item.member == member and if item.resend is some(turn) { turn < at }))
+      }
+
+      invariant if is_by_archive(members) { has_no_repeat(items) }
+
+      items.push(Item { member, resend: at })
+    }
   }
 
   items
@@ -279,6 +292,37 @@ pub proof fn delays_start_at_first_copy(track: Track, limit: Window?, id: Size) 
   claim if members_by_record(track.grouping) returns listed {
     if fastest_first(track, listed[id]) returns items {
       items.size > 0 and copy_of(track, items[0]).time == track.grouping.records[id].earliest
+    }
+  }
+
+  if members_by_record(track.grouping) returns listed {
+    if fastest_first(track, listed[id]) returns items {
+      earliest = track.grouping.records[id].earliest
+      prove every index, archive in track.grouping.archives {
+        every position, record in archive.records {
+          if record == id and archive.copies[position].time == earliest {
+            items.has(Item { member: Member { archive: index, position }, resend: none })
+          }
+        }
+      }
+
+      prove any item in items { copy_of(track, item).time == earliest }
+      prove every item in items { copy_of(track, item).time >= earliest }
+    }
+  }
+}
+
+// Resends or not, the copies that are printed together have the record's body, and are within the
+// window of each other.
+pub proof fn no_false_event(track: Track, limit: Window?, id: Size) {
+  require track.has_true_resends(limit), track.is_on_time(), id < track.grouping.records.size
+  claim if members_by_record(track.grouping) returns listed {
+    if fastest_first(track, listed[id]) returns items {
+      every a in items {
+        copy_of(track, a).body == track.grouping.records[id].body and every b in items {
+          copy_of(track, a).time - copy_of(track, b).time <= track.grouping.window
+        }
+      }
     }
   }
 }

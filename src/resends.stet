@@ -16,6 +16,12 @@ pub spec fn interleaved(originals: [RelayCopy], resends: [List<RelayCopy>]) -> [
   interleaved(originals[..position], resends) + [last] + of(resends, position)
 }
 
+proof fn without_resends(originals: [RelayCopy]) {
+  claim interleaved(originals, []) == originals
+
+  if not originals.is_empty() { without_resends(originals[..originals.size - 1]) }
+}
+
 // Returns the line of each of the source's copies, in order.
 pub fn lines(originals: [RelayCopy], resends: [List<RelayCopy>]) -> List<Int> {
   claim result == interleaved(originals, resends).map(each => each.line)
@@ -74,6 +80,7 @@ pub fn sift(take copies: List<RelayCopy>, limit: Window?) -> Sifted {
     not is_resend(result.originals[at], result.originals[at - 1], limit)
   }
 
+  proof without_resends(copies)
   most = limit else return Sifted { originals: copies }
   var sifted = Sifted {}
   for each in take copies { sifted.add(each, most) }
@@ -89,6 +96,15 @@ pub fn Sifted.add_again(
   deadline: i128,
   limit: Window,
 ) {
+  proved require @resends.size <= @originals.size
+  claim @resends.size <= @originals.size
+  claim @copies() == (old self).copies() + [original] + resends
+  claim every wider: Window {
+    if limit <= wider and are_resends(old @originals, old @resends, wider) {
+      are_resends(@originals, @resends, wider)
+    }
+  }
+
   @originals.push(original)
   first_late = resends.find_where(each => each.time > deadline)
   for at, each in resends {

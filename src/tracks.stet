@@ -93,10 +93,21 @@ fn Track.late_bodies(self) -> Set<Text> {
 // Matches the same copies again, with the late resends as originals. The `strict` bodies keep only
 // the resends that can never be late, since they have their original's time.
 fn Track.rematched(self, limit: Window, strict: Set<Text>) -> Track {
+  claim result.grouping.window == @grouping.window and result.indexes == @indexes
+  claim result.has_true_resends(limit)
+  claim every index: Int { result.held(index) == @held(index) }
+
   var fresh = Track.new(@grouping.window)
   for at, archive in @grouping.archives {
+    invariant fresh.grouping.window == @grouping.window and fresh.indexes == @indexes[..at]
+    invariant fresh.has_true_resends(limit)
+    invariant every index in @indexes[..at] { fresh.held(index) == @held(index) }
+
     var source = Sifted {}
     for position, original in archive.copies {
+      invariant resends.are_resends(source.originals, source.resends, limit)
+      invariant source.copies() == resends.interleaved(archive.copies[..position], @resends[at])
+
       own_limit = if strict.has(original.body) { 0 } else { limit }
       source.add_again(
         original,
@@ -113,15 +124,19 @@ fn Track.rematched(self, limit: Window, strict: Set<Text>) -> Track {
 }
 
 // Makes originals of resends until none is late. Each round makes at least one, so this ends.
-fn Track.settle(edit self, limit: Window) {
-  claim @is_on_time()
-  claim if (old self).is_on_time() { identical(self, old self) }
+fn Track.settled(take self, limit: Window?) -> Track {
+  proved require @has_true_resends(limit)
+  claim result.is_on_time() and result.has_true_resends(limit)
+  claim if (old self).is_on_time() { identical(result, old self) }
+  claim result.grouping.window == old @grouping.window and result.indexes == old @indexes
+  claim every index: Int { result.held(index) == (old self).held(index) }
 
-  var rounds = 0
+  most = limit else return self
+  var track = self, rounds = 0
   loop {
-    late = @late_bodies()
-    if late.is_empty() { return }
-    self = @rematched(limit, if rounds < patient_rounds { Set() } else { late })
+    late = track.late_bodies()
+    if late.is_empty() { return track }
+    track = track.rematched(most, if rounds < patient_rounds { Set() } else { late })
     rounds += 1
   }
 }
@@ -315,8 +330,13 @@ pub fn Tracks.settle(edit self) {
     if track.is_on_time() { identical(@by_sensor.get(sensor), some(track)) }
   }
 
+  // No sensor affects another.
+  claim every sensor, track in old @by_sensor {
+    identical(@by_sensor.get(sensor), some(track.settled(@settings.resend_limit(sensor))))
+  }
+
   for sensor, edit track in @by_sensor {
-    if @settings.resend_limit(sensor) is some(limit) { track.settle(limit) }
+    track = replace(edit track, Track.new(0)).settled(@settings.resend_limit(sensor))
   }
 }
 
