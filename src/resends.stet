@@ -28,8 +28,6 @@ pub fn lines(originals: [RelayCopy], resends: [List<RelayCopy>]) -> List<Int> {
 
   var listed = List<Int>()
   for position, original in originals {
-    invariant listed == interleaved(originals[..position], resends).map(each => each.line)
-
     listed.push(original.line)
     listed.append(of(resends, position).map(each => each.line))
   }

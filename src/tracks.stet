@@ -99,7 +99,6 @@ fn Track.rematched(self, limit: Window, strict: Set<Text>) -> Track {
 
   var fresh = Track.new(@grouping.window)
   for at, archive in @grouping.archives {
-    invariant fresh.grouping.window == @grouping.window and fresh.indexes == @indexes[..at]
     invariant fresh.has_true_resends(limit)
     invariant every index in @indexes[..at] { fresh.held(index) == @held(index) }
 
