@@ -73,6 +73,30 @@ A million copies with distinct readings in 4 archives take about 1 s from 200 se
 from 100,000. Heartbeats cost more, the more of them fit in the window. A million from 200 sensors
 take about 1.5 s if it spans 2 repeats, 4 s if it spans 50, and 50 s if it spans all 1,250.
 
+## Listing a resent copy with its original
+A sensor that misses a relay's acknowledgement sends again, so that relay archives the event twice.
+With `--resend TIME`, a copy is a *resend* if it has the body of the latest *original* in its
+archive, and comes from 0 to TIME after it. Any other copy is a new original, so a different body in
+between ends the resends, unless `--sensor` shows that it's another sensor's. Only originals are
+matched, and each resend is listed in its original's record:
+
+    printf '%s\n' '2027-01-07T08:00:00Z gate-2 open' '2027-01-07T08:00:00.2Z gate-2 open' > east.log
+    printf '%s\n' '2027-01-07T08:00:00.25Z gate-2 open' > west.log
+    out/relay-dedup --window 5s --resend 500ms east.log west.log
+
+That prints one record. It's an `"event"` only if two or more relays carried it:
+
+    {"kind":"event","body":"gate-2 open","copies":[{"relay":"east.log","line":1,"time":"2027-01-07T08:00:00Z","delay_ms":0},{"relay":"east.log","line":2,"time":"2027-01-07T08:00:00.2Z","delay_ms":200,"resend":true},{"relay":"west.log","line":1,"time":"2027-01-07T08:00:00.25Z","delay_ms":250}]}
+
+A real repeat within TIME is taken for a resend, so keep TIME below the period of your fastest
+heartbeat.
+
+No record spans more than the window. A resend that's *late*, more than the window after its
+record's earliest copy, becomes an original, and so makes an extra record. So choose a window that
+covers your relays' delays plus TIME. A million copies take about as long as without `--resend`,
+unless some are late. Their sensors are then matched again, which takes from twice as long to four
+times in the worst case that was tried.
+
 ## What's proved
 For archives of any size, in a run that doesn't panic or run out of memory:
 - **Parsing.** Each line that isn't blank becomes one copy, in order, with that line's number, time
@@ -81,20 +105,27 @@ For archives of any size, in a run that doesn't panic or run out of memory:
   number. The matcher keeps each archive that it receives whole, once, under that number, and has
   matched them all when the last one is in.
 - **Sensors.** Each sensor is given just the copies that were found to be its own, in order, and its
-  records are worked out from those and its window alone. Without `--sensor`, all copies are one
-  sensor's. Finding a body's sensor is only tested.
-- **Matching.** Every copy is in exactly one record, and no record is empty. The copies in a record
-  have equal bodies, are all within the window of each other, and come from different archives. The
-  window is the one that was parsed from `--window`, to the nanosecond, unless the sensor has its
-  own. Reading those from `--window-for` is only tested.
-- **Order.** No two matches of one sensor cross: two of its events that share two archives are in
-  the same order in both.
+  records are worked out from those, its window and `--resend` alone. Without `--sensor`, all copies
+  are one sensor's. Finding a body's sensor is only tested.
+- **Resends.** Without `--resend`, every copy is an original. With it, a copy is first taken for a
+  resend just if it has the latest original's body, and is from 0 to TIME after it, and within the
+  window of it. If none of a sensor's resends is late, that stands, and its records are those of its
+  originals alone. Otherwise every resend that's left still meets that rule, but which ones become
+  originals is only tested.
+- **Matching.** Every copy is in exactly one record, a resend in its original's, and no record is
+  empty. The copies in a record, resends included, have equal bodies and are all within the window
+  of each other. Its originals come from different archives. The window is the one that was parsed
+  from `--window`, to the nanosecond, unless the sensor has its own. Reading those from
+  `--window-for` is only tested.
+- **Order.** No two matches of one sensor cross: two of its events that share two archives have
+  their originals in the same order in both.
 - **No needless split.** No two of a sensor's records are left apart that those rules would let be
   one.
 - **Printing.** Unless writing fails, the output is one line for each record of each sensor,
   earliest first, and nothing else. A line has the record's body, its sensor if there's a
-  `--sensor`, and each of its copies once, with the copy's own line number and time. They're in
-  order of delay and then of archive, and delays count from the first.
+  `--sensor`, and each of its copies once, with the copy's own line number and time, and a mark if
+  it's a resend. They're in order of delay, archive and line, and delays count from the first. It's
+  an event just if they come from two or more archives.
 - **Failing.** No record is printed if a reader failed. Once the command line is accepted, the exit
   code is 0 only if every record was printed.
 
@@ -128,9 +159,14 @@ The command panics, before it prints a record, if one of these fails:
 - Which sensor a body names, which FIELD and NAME=TIME are accepted and what they mean, and the
   warnings about sensors. On generated archives, each sensor's printed records are compared with
   those of a run without `--sensor` in which the other sensors' lines are blank.
+- Which resends become originals when some are late, and that matching again comes to an end. On
+  generated archives, the records are compared with those of a run in which the resends' lines are
+  blank. They differ only if a resend is late, and then they still keep the rules above.
 - The JSON's names and spelling. The printed output is also checked against the rules above on
   generated archives, and at the window's last nanosecond.
 - That one writer can feed hundreds of pipes in any order, that too many pipes fail with exit code
   2, and that hundreds of plain files work when fewer may be open.
 - That large archives finish, even with a stuck sensor whose times run backward or miss the window.
 - That a million copies from 200 sensors or 100,000, whose paths differ, give one record per event.
+- That a million copies with 2% resent give one record per event, and that a long chain of late
+  resends finishes.
