@@ -94,8 +94,8 @@ heartbeat.
 No record spans more than the window. A resend that's *late*, more than the window after its
 record's earliest copy, becomes an original, and so makes an extra record. So choose a window that
 covers your relays' delays plus TIME. A million copies take about as long as without `--resend`,
-unless some are late. Their sensors are then matched again, which takes from twice as long to four
-times in the worst case that was tried.
+unless some are late. Their sensors are then matched again, which takes up to twice as long for
+distinct readings, and took four times as long in the worst case that was tried.
 
 ## What's proved
 For archives of any size, in a run that doesn't panic or run out of memory:
