@@ -107,11 +107,10 @@ For archives of any size, in a run that doesn't panic or run out of memory:
 - **Sensors.** Each sensor is given just the copies that were found to be its own, in order, and its
   records are worked out from those, its window and `--resend` alone. Without `--sensor`, all copies
   are one sensor's. Finding a body's sensor is only tested.
-- **Resends.** Without `--resend`, every copy is an original. With it, a copy is first taken for a
-  resend just if it has the latest original's body, and is from 0 to TIME after it, and within the
-  window of it. If none of a sensor's resends is late, that stands, and its records are those of its
-  originals alone. Otherwise every resend that's left still meets that rule, but which ones become
-  originals is only tested.
+- **Resends.** Without `--resend`, every copy is an original. With it, each resend has the body of
+  its sensor's latest original in that archive, and comes from 0 to TIME after it. Unless the sensor
+  has a late resend (see below), every such copy within the window of that original is a resend, and
+  the originals are matched as if the resends weren't there.
 - **Matching.** Every copy is in exactly one record, a resend in its original's, and no record is
   empty. The copies in a record, resends included, have equal bodies and are all within the window
   of each other. Its originals come from different archives. The window is the one that was parsed
@@ -119,15 +118,20 @@ For archives of any size, in a run that doesn't panic or run out of memory:
   `--window-for` is only tested.
 - **Order.** No two matches of one sensor cross: two of its events that share two archives have
   their originals in the same order in both.
-- **No needless split.** No two of a sensor's records are left apart that those rules would let be
-  one.
+- **No needless split.** Two of a sensor's records are left apart only if joining them would mix
+  bodies, exceed the window, cross a match, or put two originals from one archive together.
 - **Printing.** Unless writing fails, the output is one line for each record of each sensor,
   earliest first, and nothing else. A line has the record's body, its sensor if there's a
   `--sensor`, and each of its copies once, with the copy's own line number and time, and a mark if
-  it's a resend. They're in order of delay, archive and line, and delays count from the first. It's
-  an event just if they come from two or more archives.
+  it's a resend. They're in order of delay, archive and line, and delays count from the first. The
+  record is an `"event"` if they come from two or more archives, and otherwise it's `"unmatched"`.
 - **Failing.** No record is printed if a reader failed. Once the command line is accepted, the exit
   code is 0 only if every record was printed.
+
+Once a sensor has a late resend, the proofs don't say which of its copies stay resends. Any of them
+may become an original, even one that's on time, and the rules above then treat it as one. So it may
+get a record of its own, or be matched with another event's copy. At worst, a body loses nearly all
+its resends, with no warning (see NOTES.md).
 
 The proofs rely on the standard library to read files, parse times and the command line, and write
 JSON. They don't follow an archive through the mailbox, from its reader to the matcher.
