@@ -67,3 +67,56 @@ the open question in NOTES.md, and use `--window 5s --resend 500ms` and one body
 - **Heavy loss splits crowded bodies.** Three bodies come every 10 ms between them, and two relays
   that are 4 s apart each lose a fifth. With `--window 5s`, 192,000 events give about 202,000
   records.
+
+## 2027-01-07, of 5234833
+One more bug was found, which needs no option but `--window`. The code hasn't changed since the
+review above, so its two bugs stand. No run panicked.
+
+### What was tried
+- 1,100 drawn streams of up to 130,000 events, most with crowded bodies, through two to four relays.
+  The bodies were stuck, random, cycling or in long runs. The relays had outages, late starts,
+  batched delivery or times in whole seconds.
+- 300 more at the real limit for crowding: lone alarms beside a stuck sensor, and relays that carry
+  every event while their delays jump. No alarm was hidden, and no event was split.
+- 600 drawn heartbeats with loss and resends. Also 40,000 repeating patterns of resends whose times
+  only go forward, none of which was slow as in bug 2 above.
+- A pipe's writer or the output's reader that stalls for two minutes, signals, closed and
+  non-blocking streams, standard input as an archive, an archive of 4.4 GB, and 1,460 archives.
+
+### Bugs
+**1. One short outage splits events for the rest of the archive, if a sensor switches between
+states.** A pump reports every 10 ms, and switches each second. north has every event. south is
+250 ms behind, and missed only the first 150.
+
+    def line(ms, body):
+        return f"2027-01-07T08:{ms//60000:02}:{ms//1000%60:02}.{ms%1000:03}Z {body}\n"
+    with open("north", "w") as north, open("south", "w") as south:
+        for e in range(130000):
+            body = "pump on" if e // 100 % 2 else "pump off"
+            north.write(line(10 * e, body))
+            if e >= 150: south.write(line(10 * e + 250, body))
+
+Run that Python, and then `--window 5s north south`.
+- Right: 130,000 records, with 150 `"unmatched"`, since each of south's copies can match its own
+  event. README.md says that with crowded bodies, "two relays with outages or a few lost copies give
+  no more records than events". NOTES.md's exceptions don't apply: no clock runs backward, and south
+  lost about one copy in 900.
+- Seen: 153,364 records, with 46,878 `"unmatched"`, and no warning. No event has the true delay of
+  250 ms. South's copies are still left unmatched 21 minutes after the outage.
+- It's the same with `--window 2s` or `--sensor 1`, and about the same if the outage comes after
+  event 1,000, or if each state lasts a random 0.9 to 1.1 s. Missing only the first 10 gives 131,298
+  records, and 60,000 events give 65,980. The count is right with no outage, with 20,000 events, or
+  with `--window 1s`.
+
+### For the owner to decide
+- **A window that covers the delays plus TIME doesn't prevent late resends,** though README.md gives
+  that as the cure. Four relays within 50 ms of each other carry 250,000 heartbeats, 5 s apart. Each
+  loses 2%, and has 2% again after 200 ms. `--window 5s --resend 300ms` gives 254,018 records, and
+  6,345 of the 19,781 resends aren't marked, with no warning. `--window 1s` gives 250,000, and marks
+  them all. This follows from the open question in NOTES.md.
+- **An archive that's cut off early in its last line stops the whole run.** README.md and NOTES.md
+  say that a last line with no LF is kept, with a warning. But one that ends inside its time, as
+  `2027-01-07T08:0` does, or inside a character, is a bad line. So the exit code is 1, no record is
+  printed, and the message doesn't say that the line may be cut off.
+- **Daily files are slow.** A million copies from four relays take 1 s as four archives, and 52 s as
+  365 files for each relay. README.md says that the time grows with copies times archives.
