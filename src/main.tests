@@ -129,11 +129,23 @@ test "a blank last line gets no warning" with scenarios {
   })
 }
 
-test "nor does a run that fails" with scenarios {
-  stderr = "relay-dedup: south.log:2: expected an RFC 3339 time, such as 2027-01-07T08:00:00.250Z\n"
+const likely_cause = " (the last line has no ending, and may be cut off)"
+
+test "nor does a run that fails, but a bad line that may be cut off says so" with scenarios {
+  stderr = "relay-dedup: south.log:2: expected an RFC 3339 time, such as 2027-01-07T08:00:00.250Z"
+    + "{likely_cause}\n"
   with_tool(() => {
     write_file("north.log", "2027-01-07T08:00:00Z gate-2 open")
     write_file("south.log", "2027-01-07T08:00:00.25Z gate-2 open\n2027-01-07T08:0")
+    expect run_command("--window 5s north.log south.log") == CommandResult { exit_code: 1, stderr }
+  })
+}
+
+test "a bad line that's earlier isn't put down to the cut" with scenarios {
+  stderr = "relay-dedup: south.log:1: expected a body after the time\n"
+  with_tool(() => {
+    write_file("north.log", "2027-01-07T08:00:00Z gate-2 open\n")
+    write_file("south.log", "2027-01-07T08:00:00Z\n2027-01-07T08:0")
     expect run_command("--window 5s north.log south.log") == CommandResult { exit_code: 1, stderr }
   })
 }
