@@ -150,22 +150,25 @@ test "a bad line that's earlier isn't put down to the cut" with scenarios {
   })
 }
 
-test "wherever an archive is cut, the run fails, warns or has only whole copies" with scenarios {
-  whole = "\u{feff}2027-01-07T08:00:00Z a=1.5\r\n \r\n2027-01-07T08:00:01Z a=3.14 \n\t".bytes
+test "wherever an archive is cut, the run says so or has only whole copies" with scenarios {
+  whole = "\u{feff}2027-01-07T08:00:00Z a=1.5\r\n \r\n2027-01-07T08:00:01Z a=3.14° \n\t".bytes
   cut = whole[..each(0..=whole.size)]
   with_tool(() => {
     write_file("a", concat([cut, "\n"]))
     ended = run_command("-w 1s a")
+    expect not ended.stderr.contains("cut off")
+
     write_file("a", cut)
     result = run_command("-w 1s a")
     expect result.stdout == ended.stdout and result.exit_code == ended.exit_code
 
     last_line = cut.count(byte => byte == '\n') + 1
     is_in_copy = result.stdout.contains(`"line":` + "{last_line},")
-    expect result.stderr == if is_in_copy { warning("a:{last_line}") } else { ended.stderr }
+    explained = ended.stderr.replace("\n", "{likely_cause}\n")
+    expect result.stderr == if is_in_copy { warning("a:{last_line}") } else { explained }
     if result.stderr == "" {
       bodies = result.stdout.lines().map(line => json.decode<PrintedRecord>(line).body)
-      expect bodies.all(body => body == "a=1.5" or body == "a=3.14 ")
+      expect bodies.all(body => body == "a=1.5" or body == "a=3.14° ")
     }
   })
 }
