@@ -61,8 +61,9 @@
 - An archive's order is that of its lines. Its times may tie or go backward.
 - Bodies are compared byte for byte, including their spaces. An empty body is a bad line.
 - Blank lines, a byte-order mark and the CR of a CR LF are ignored.
-- A last line that doesn't end in LF is still a copy, and gets a warning unless it's blank. The
-  warnings come before the records, in order of name, and not in a run that exits with 1 or 2.
+- A last line that doesn't end in LF is still a copy, and gets a warning, unless it's blank or bad.
+  The warnings come before the records, in order of name, and not in a run that exits with 1 or 2.
+  If that line is its archive's first bad one, the message adds that it may be cut off.
 - Times count to the nanosecond, and are printed as the archive spells them. Further digits are
   ignored, and a leap second counts as the second after it.
 - Archives are matched one at a time, in the order of their names, and a match is never undone. So

@@ -33,6 +33,11 @@ copy, with a warning on standard error that doesn't change the exit code:
 
     relay-dedup: south.log:2: the last line has no ending, and may be cut off
 
+But if it ends inside its time, before its body begins, or inside a character, it's a bad line. The
+run then fails with exit code 1, and gives the likely cause:
+
+    relay-dedup: south.log:2: expected a body after the time (the last line has no ending, and may be cut off)
+
 One writer, such as `tee`, can feed as many pipes as the system lets the command have open at once.
 Beyond that the command fails. The number of plain files has no such limit.
 
@@ -159,7 +164,8 @@ The command panics, before it prints a record, if one of these fails:
   every step that no matches cross.
 - That good archives are accepted, that a file which is named twice is refused, that every archive
   which fails is reported, and the messages and exit codes of failures.
-- That just the archives which may be cut off get a warning, in order of name.
+- That just the archives which may be cut off get a warning, in order of name, and that a bad line
+  is put down to a cut only if it's the last and has no LF.
 - Which sensor a body names, which FIELD and NAME=TIME are accepted and what they mean, and the
   warnings about sensors. On generated archives, each sensor's printed records are compared with
   those of a run without `--sensor` in which the other sensors' lines are blank.

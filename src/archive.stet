@@ -110,9 +110,9 @@ pub fn parse(contents: [u8]) -> List<RelayCopy> {
   copies
 }
 
-// Returns true if the last line isn't blank and has no LF, so that it may have been cut off.
-pub fn is_unended(contents: [u8]) -> Bool {
+// Returns the last line's number if it isn't blank and has no LF, so that it may have been cut off.
+pub fn unended_line(contents: [u8]) -> Int? {
   text = contents.strip_prefix(byte_order_mark) else contents
   last_line = if text.find_last('\n') is some(at) { text[at + 1..] } else { text }
-  not last_line.trim().is_empty()
+  if last_line.trim().is_empty() { none } else { text.count(byte => byte == '\n') + 1 }
 }

@@ -16,6 +16,8 @@ const exit_bad_line: u8 = 1
 const exit_bad_argument: u8 = 2  // cli exits with the same code for a wrong command line.
 const exit_output_lost: u8 = 3
 
+const may_be_cut_off = "the last line has no ending, and may be cut off"
+
 type WindowOption = Duration where it >= 0s
 type Archives = List<cli.File> where it.size > 0
 
@@ -133,17 +135,16 @@ fn report_failure(failure: readers.Failure, relays: [Text]) -> u8 {
 
   match failure.cause {
     :unreadable(e) => complain(exit_bad_argument, e.unquoted())
-    :bad_line(bad) =>
-      complain(exit_bad_line, "{relays[failure.index]}:{bad.line}: {bad.problem.message}")
+    :bad_line(bad, is_unended) => {
+      message = "{relays[failure.index]}:{bad.line}: {bad.problem.message}"
+      complain(exit_bad_line, if is_unended { "{message} ({may_be_cut_off})" } else { message })
+    }
   }
 }
 
 fn warn_if_unended(receipt: readers.Receipt, relays: [Text]) {
   line = receipt.unended_line else return
-  place = "{relays[receipt.index]}:{line}"
-  Log.line(
-    "relay-dedup: {system.unquoted_line(place)}: the last line has no ending, and may be cut off"
-  )
+  warn("{relays[receipt.index]}:{line}: {may_be_cut_off}")
 }
 
 fn warn(message: Str) { Log.line(system.unquoted_line("relay-dedup: {message}")) }

@@ -223,7 +223,7 @@ table Condition | exit_code: Int | complaint: Str {
 fn Condition.set_up(self, name: Str) {
   match self {
     :good => write_file(name, south)
-    :bad_line => write_file(name, [0xff])
+    :bad_line => write_file(name, [0xff, '\n'])
     :missing => {}
     :folder => write_file("{name}/inside", south)
     :denied => scenarios.main_host().edit_disk(disk => disk.denied.push(name))

@@ -12,7 +12,7 @@ const max_readers = 16
 // A parsed archive, and its index in the list of paths.
 pub data Delivery { index: Size, copies: Frozen<List<RelayCopy>> }
 
-pub type Cause = unreadable(io.Error) | bad_line(BadLine)
+pub type Cause = unreadable(io.Error) | bad_line(BadLine, is_unended: Bool)
 pub data Failure { index: Size, cause: Cause }
 
 // What a reader knows of an archive that it delivered. This doesn't go through the mailbox.
@@ -97,13 +97,13 @@ fn read_archive(input: Input) -> Outcome {
     return :failed(Failure { index, cause: :unreadable(e) })
   }
 
+  unended_line = archive.unended_line(contents)
   parsed = cores.compute(() => Frozen.of(archive.parse(contents))) catch bad {
-    return :failed(Failure { index, cause: :bad_line(bad) })
+    return :failed(Failure { index, cause: :bad_line(bad, unended_line == bad.line) })
   }
 
   copies = parsed else panic("nothing cancels a reader")
   lines = copies.value.map(each => each.line)
-  unended_line = if archive.is_unended(contents) { lines.last() } else { none }
   mailbox.call(Deliveries, Delivery { index, copies }) catch _ {
     panic("the mailbox is open until every reader has ended")
   }
