@@ -308,7 +308,8 @@ fn heartbeat_body(event: Int, scale: Int) -> Str {
 }
 
 fn stamp_at(ms: Int) -> Text {
-  "2027-01-07T08:00:{(ms / 1000).zero_pad(2)}.{(ms % 1000).zero_pad(3)}Z"
+  minute = "{(8 + ms / 3_600_000).zero_pad(2)}:{(ms / 60_000 % 60).zero_pad(2)}"
+  "2027-01-07T{minute}:{(ms / 1000 % 60).zero_pad(2)}.{(ms % 1000).zero_pad(3)}Z"
 }
 
 test "alarms that a relay lost don't split the heartbeats, crowded or not" with scenarios {
@@ -894,6 +895,122 @@ test "a resend stays in its record until the window's last nanosecond" with scen
     expect delays_of("{arguments} --resend 1s a b") == [[0.0, row.delay_ms, row.delay_ms]]
     write_file(late, "2027-01-07T{row.edge}Z x\n2027-01-07T{row.beyond}Z x")
     expect delays_of("{arguments} --resend 1s a b") == [[0.0, row.delay_ms], [0.0]]
+  })
+}
+
+// Writes an archive of one body, at these milliseconds after 08:00:00.
+fn write_gate(relay: Str, times: [Int]) {
+  write_file(relay, lines_of(times.map(ms => "{stamp_at(ms)} gate-2 open")))
+}
+
+// Spells each record as its kind and each copy's relay, line and delay, with a star for a resend.
+fn outline(arguments: Str) -> List<Text> {
+  result = run_command("--window 5s --resend 500ms {arguments}")
+  expect result.exit_code == 0 and result.stderr == ""
+  result.stdout.lines().map(line => {
+    record = json.decode<PrintedRecord>(line)
+    copies = record.copies.map(each => {
+      "{each.relay}:{each.line}+{each.delay_ms}{if each.resend == true { "*" } else { "" }}"
+    })
+
+    "{record.kind} {copies.join(" ")}"
+  })
+}
+
+test "a burst of late resends doesn't turn --resend off" with scenarios {
+  with_tool(() => {
+    pairs = [2, 4, 6, 8].flat_map(n => [5200 * n - 300, 5200 * n])
+    write_gate("north", [0] + pairs + [3_600_000, 3_600_200, 3_660_000, 3_660_200])
+    other_pairs = [1, 3, 5, 7, 9].flat_map(n => [5200 * n - 300, 5200 * n])
+    write_gate("south", other_pairs + [3_600_100, 3_660_100])
+    expect outline("north south") == [
+      "event north:1+0 south:1+4900",
+      "unmatched south:2+0*",
+      "unmatched north:2+0 north:3+300*",
+      "unmatched south:3+0 south:4+300*",
+      "unmatched north:4+0 north:5+300*",
+      "unmatched south:5+0 south:6+300*",
+      "unmatched north:6+0 north:7+300*",
+      "unmatched south:7+0 south:8+300*",
+      "unmatched north:8+0 north:9+300*",
+      "unmatched south:9+0 south:10+300*",
+      "event north:10+0 south:11+100 north:11+200*",
+      "event north:12+0 south:12+100 north:13+200*",
+    ]
+  })
+}
+
+test "a late resend doesn't take the next event's copy" with scenarios {
+  with_tool(() => {
+    write_gate("north", [0, 10_000])
+    write_gate("south", [4900, 5200, 14_900])
+    expect outline("north south")
+      == ["event north:1+0 south:1+4900", "unmatched south:2+0*", "event north:2+0 south:3+4900"]
+  })
+}
+
+test "a late resend is marked, and is no original for the copies after it" with scenarios {
+  with_tool(() => {
+    write_gate("north", [0])
+    write_gate("south", [4800, 5200, 5400])
+    expect outline("north south")
+      == ["event north:1+0 south:1+4800", "unmatched south:2+0*", "unmatched south:3+0"]
+  })
+}
+
+test "one original's late resends share a record, with delays from the earliest" with scenarios {
+  with_tool(() => {
+    write_gate("north", [0])
+    write_gate("south", [4700, 5000, 5001, 5200])
+    expect outline("north south")
+      == ["event north:1+0 south:1+4700 south:2+5000*", "unmatched south:3+0* south:4+199*"]
+  })
+}
+
+test "two relays' late resends make no event" with scenarios {
+  with_tool(() => {
+    write_gate("east", [0])
+    for relay in ["north", "south"] { write_gate(relay, [4900, 5200]) }
+    expect outline("south north east") == [
+      "event east:1+0 north:1+4900 south:1+4900",
+      "unmatched north:2+0*",
+      "unmatched south:2+0*",
+    ]
+  })
+}
+
+test "a resend is late by its sensor's own window, and its record names the sensor" with scenarios {
+  stdout = lines_of([
+    `{"kind":"event","sensor":"gauge-7","body":"gauge-7 ok","copies":[`
+      + `{"relay":"north.log","line":1,"time":"2027-01-07T08:00:00Z","delay_ms":0},`
+      + `{"relay":"south.log","line":1,"time":"2027-01-07T08:00:00.3Z","delay_ms":300}]}`,
+    `{"kind":"event","sensor":"gate-2","body":"gate-2 open","copies":[`
+      + `{"relay":"north.log","line":2,"time":"2027-01-07T08:00:00.01Z","delay_ms":0},`
+      + `{"relay":"south.log","line":2,"time":"2027-01-07T08:00:00.31Z","delay_ms":300},`
+      + `{"relay":"south.log","line":4,"time":"2027-01-07T08:00:00.51Z","delay_ms":500,"resend":true}]}`,
+    `{"kind":"unmatched","sensor":"gauge-7","body":"gauge-7 ok","copies":[`
+      + `{"relay":"south.log","line":3,"time":"2027-01-07T08:00:00.5Z","delay_ms":0,"resend":true}]}`,
+    `{"kind":"event","sensor":"gauge-7","body":"gauge-7 ok","copies":[`
+      + `{"relay":"north.log","line":3,"time":"2027-01-07T08:00:00.7Z","delay_ms":0},`
+      + `{"relay":"south.log","line":5,"time":"2027-01-07T08:00:00.75Z","delay_ms":50}]}`,
+  ])
+  with_tool(() => {
+    write_file("north.log", lines_of([
+      "2027-01-07T08:00:00Z gauge-7 ok",
+      "2027-01-07T08:00:00.01Z gate-2 open",
+      "2027-01-07T08:00:00.7Z gauge-7 ok",
+    ]))
+    write_file("south.log", lines_of([
+      "2027-01-07T08:00:00.3Z gauge-7 ok",
+      "2027-01-07T08:00:00.31Z gate-2 open",
+      "2027-01-07T08:00:00.5Z gauge-7 ok",
+      "2027-01-07T08:00:00.51Z gate-2 open",
+      "2027-01-07T08:00:00.75Z gauge-7 ok",
+    ]))
+    result = run_command(
+      "--window 5s --resend 500ms --sensor 1 --window-for gauge-7=400ms north.log south.log"
+    )
+    expect result == CommandResult { stdout }
   })
 }
 

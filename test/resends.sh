@@ -29,19 +29,32 @@ done
 expect_counts '250000 1020000 20000' --window 5s --resend 500ms relay*
 expect_counts '250000 1020000 20000' --window 5s --resend 500ms --sensor id= relay*
 
-# In a narrow window, the resends of the two slower relays are late.
-expect_counts '260000 1020000 10000' --window 100ms --resend 50ms relay*
+# In a narrow window, the resends of the two slower relays are late, and have records of their own.
+expect_counts '260000 1020000 20000' --window 100ms --resend 50ms relay*
 
 # One original has all the other copies.
 yes '2027-01-07T08:00:00Z stuck' | head -n 1000000 > stuck
 expect_counts '1 1000000 999999' --window 5s --resend 0s stuck
 
-# Each late resend matches the next original, whose own resend is then late. This would take hours
-# if each of them had a round to itself.
+# A late resend is within the window of the other relay's next original, and so on 200,000 times.
 for relay in 0 1; do
   awk -v relay=$relay "$stamps"'BEGIN {
     if (relay == 0) put(0, "a")
     for (pair = 2 - relay; pair <= 200000; pair += 2) { put(11 * pair - 2, "a"); put(11 * pair, "a") }
   }' > "chain$relay"
 done
-expect_counts '200001 400001 0' --window 10ms --resend 2ms chain*
+expect_counts '200001 400001 200000' --window 10ms --resend 2ms chain*
+
+# The same goes for bodies that differ. If the first resend, which is late, were matched, that would
+# make the second one late, and so on.
+awk "$stamps"'BEGIN {
+  for (k = 1; k <= 160000; k++) {
+    put(30 * k, "a" k); put(30 * k + 5, "x" k); put(30 * k + 20, "a" k)
+  }
+}' > north
+awk "$stamps"'BEGIN {
+  for (k = 1; k <= 160000; k++) {
+    put(30 * k + 10, "a" k); put(30 * k + 11, "a" k); put(30 * k - 25, "x" (k - 1))
+  }
+}' > south
+expect_counts '640001 960000 160000' --window 10ms --resend 2ms north south
