@@ -1028,10 +1028,10 @@ fn marked_records(arguments: Str, archives: [Text]) -> List<Marked> {
   })
 }
 
-// The ticket's words, with no regard for late resends: matches the archives with the resends' lines
-// blank, and then lists each resend with its original.
-fn by_the_ticket(archives: [Text], window: Int, resend: Int) -> List<Marked> {
-  originals = archives.map(words => rulebook.original_lines(copies_of(words), resend))
+// The rule's own words: matches the archives with the resends' lines blank, and then lists each
+// resend with its original, or with that one's other late resends.
+fn by_the_rule(archives: [Text], window: Int, resend: Int) -> List<Marked> {
+  originals = archives.map(words => rulebook.original_lines(copies_of(words), min(resend, window)))
   for index, words in archives {
     var contents = ""
     for at, line in in_archive_format(words).lines() {
@@ -1041,21 +1041,38 @@ fn by_the_ticket(archives: [Text], window: Int, resend: Int) -> List<Marked> {
     write_file("{index}", contents)
   }
 
-  marked_records("-w {window}s 0 1 2", archives).map(record => {
-    var all = copy record
+  var records = List<Marked>()
+  for record in marked_records("-w {window}s 0 1 2", archives) {
+    var on_time = copy record
     for (original, _) in record {
+      var late: Marked = []
       for at, one in copies_of(archives[original.archive]) {
         if originals[original.archive][at] == original.line and one.line != original.line {
-          all.push((Sighting { ..original, line: one.line, time: one.time }, true))
+          resent = (Sighting { ..original, line: one.line, time: one.time }, true)
+          if one.time - record[0].0.time > window {
+            late.push(resent)
+          } else {
+            on_time.push(resent)
+          }
         }
       }
+
+      if not late.is_empty() { records.push(late) }
     }
 
-    all.sorted_by(((one, _)) => (one.time, one.archive, one.line))
+    records.push(on_time)
+  }
+
+  for edit record in records {
+    record.sort_by(((one, _)) => (one.time, one.archive, one.line))
+  }
+
+  records.sorted_by(record => {
+    (record[0].0.time, record.map(((one, _)) => (one.archive, one.line)).sorted()[0])
   })
 }
 
-test "unless one is late, resends are listed just as the ticket says" (
+test "late or not, resends are listed by the rule, and change no match" (
   drawn: List<Resent>,
   window: Digit,
   resend: Gap,
@@ -1063,12 +1080,9 @@ test "unless one is late, resends are listed just as the ticket says" (
   archives = deal_resent(drawn, 3)
   wide = window * each(1, 3)
   with_tool(() => {
-    expected = by_the_ticket(archives, wide, resend)
-    is_on_time =
-      expected.all(record => record.all(((one, _)) => one.time - record[0].0.time <= wide))
+    expected = by_the_rule(archives, wide, resend)
     for index, words in archives { write_file("{index}", in_archive_format(words)) }
-    records = marked_records("-w {wide}s --resend {resend}s 0 1 2", archives)
-    expect (records == expected) == is_on_time
+    expect marked_records("-w {wide}s --resend {resend}s 0 1 2", archives) == expected
   })
 }
 
@@ -1090,20 +1104,34 @@ test "what's printed with --resend keeps every rule, even if some are late" (
     whole = records.map(record => record.map(((one, _)) => one))
     expect whole.all(record => record.all(a => record.all(b => a.time - b.time <= window)))
 
-    originals = records.map(record => record.filter(one => not one.1).map(one => one.0))
+    expect whole.all(record => record.all(one => one.body == record[0].body))
+
+    originals = records
+      .map(record => record.filter(one => not one.1).map(one => one.0))
+      .filter(record => not record.is_empty())
     expect originals.all(record => rulebook.is_one_event(record, window))
     expect not rulebook.has_crossing(originals)
     expect not rulebook.has_split_event(originals, window)
     expect rulebook.is_in_order(originals)
 
-    // Only other resends come between a resend and its original.
-    for at, record in records {
-      for (one, is_resend) in record {
-        original = originals[at].first_where(other => other.archive == one.archive)
+    // Only other resends come between a resend and its original. It's in that one's record unless
+    // that would exceed the window, and then it's with no copy that could pass for an event.
+    for record in records {
+      for (one, _) in record.filter(one => one.1) {
+        original = originals
+            .flat_map(
+              each => each.filter(other => other.archive == one.archive and other.line < one.line)
+            )
+            .max_by(other => other.line)
           else panic("a resend has an original")
-        expect is_resend == (one.line > original.line) and 0 <= one.time - original.time <= resend
-        expect not is_resend
-          or whole[at].any(other => other.archive == one.archive and other.line == one.line - 1)
+        expect original.body == one.body and 0 <= one.time - original.time <= resend
+
+        event = originals.first_where(each => each.has(original)) else panic("it came from one")
+        if one.time - event[0].time <= window {
+          expect record.has((original, false))
+        } else {
+          expect record.all(((other, is_resend)) => is_resend and other.archive == one.archive)
+        }
       }
     }
   })

@@ -50,6 +50,11 @@ pub spec fn are_resends(
   }
 }
 
+// None of these is a resend of the one before it.
+pub spec fn are_originals(originals: [RelayCopy], limit: Window?) -> Bool {
+  every at in 1..originals.size { not is_resend(originals[at], originals[at - 1], limit) }
+}
+
 // One source's copies.
 pub data Sifted { originals: List<RelayCopy> = [], resends: Resends = [] }
 
@@ -74,9 +79,7 @@ pub fn sift(take copies: List<RelayCopy>, limit: Window?) -> Sifted {
 
   // A copy is taken for a resend just if it is one.
   claim are_resends(result.originals, result.resends, limit)
-  claim every at in 1..result.originals.size {
-    not is_resend(result.originals[at], result.originals[at - 1], limit)
-  }
+  claim are_originals(result.originals, limit)
 
   proof without_resends(copies)
   most = limit else return Sifted { originals: copies }

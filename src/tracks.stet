@@ -148,6 +148,12 @@ pub type Tracks {
   // Each sensor is matched with its own window.
   claim every sensor, track in @by_sensor { track.grouping.window == @settings.window_of(sensor) }
   claim every sensor, track in @by_sensor { track.has_true_resends(@settings.resend_limit(sensor)) }
+  // No resend is ever matched, whether or not it's late.
+  claim every sensor, track in @by_sensor {
+    every archive in track.grouping.archives {
+      resends.are_originals(archive.copies, @settings.resend_limit(sensor))
+    }
+  }
   claim every _, track in @by_sensor {
     every index in track.indexes { index < @archive_count }
   }
