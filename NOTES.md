@@ -1,28 +1,25 @@
 # Notes
 
 ## Open questions about the spec
-- **May a resend be outside its record's window?** The ticket for `--resend` lists each resend with
-  its original, and doesn't name rule 3. The two clash if a resend is *late*: more than the window
-  after its record's earliest copy. With `--window 5s --resend 1s`, that's one at 5.2 s whose
-  original, at 4.9 s, matched a copy at 0 s. Rule 3 is kept, so a late resend is a new original, and
-  still makes an extra record. If rule 3 is only meant for originals, it could stay with its own.
+None.
 
 ## Rules that must always hold
 1. Every copy is in exactly one output record, even if it's a resend.
 2. Copies with different bodies are never reported as one event.
-3. No two copies of an event are further apart in time than the forwarding window, which is their
-   sensor's own if `--window-for` gives it one.
+3. No two copies in a record, resends included, are further apart in time than the forwarding
+   window, which is their sensor's own if `--window-for` gives it one.
 4. Matches never cross a source's order: if one copy precedes another in one source, their matches
    in any other archive keep that order. A source is an archive, or with `--sensor`, one sensor in
    one archive. A resend shares its original's place in that order.
 5. No event is split without cause: two records are never left apart if rules 2 to 4 would let them
-   be one.
+   be one. The one exception is a record of late resends, which is never joined with another.
 6. The same archives give the same records and warnings, whichever reader is faster and in whatever
    order they're named.
 7. If an archive can't be read in full, the command fails and prints no records.
 8. If copies that were read go missing before matching, the run never succeeds.
 9. No sensor affects another. Apart from `"sensor"`, its records are just those of a run without
    `--sensor`, with its window, in which every other sensor's lines are blank.
+10. A resend, late or not, is never matched, and never changes how the originals are matched.
 
 ## Other rules that a user would notice
 - An archive has one copy on each line: an RFC 3339 relay time, and then the body.
@@ -44,20 +41,21 @@
   latest original if it has the same body, and its time is from 0 to TIME after that one's, both
   ends included. Otherwise it's a new original. If `--resend` is repeated, the last one counts.
 - Originals are matched as if the resends' lines were blank, so the rules here on matching, crowding
-  and alarms count only originals. Each resend is then listed in its original's record. A record is
-  an `"event"` only if two or more relays carried it. The warnings count resends too.
-- Rule 3 covers resends, even in an `"unmatched"` record. So a TIME above a sensor's window acts as
-  that window. And a resend that's more than the window after its record's earliest copy becomes an
-  original, without `"resend"`, and the resends that followed it are judged against it. The sensor
-  is then matched again, which may change nearby matches, until no resend is late. After eight such
-  rounds, a body that still has a late one keeps only the resends at their original's very time.
+  and alarms count only originals. Each resend that isn't late is then listed in its original's
+  record. A record is an `"event"` only if two or more relays carried it. The warnings count resends
+  too.
+- A TIME above a sensor's window acts as that window.
+- A resend is *late* if it's more than the window after the earliest copy in its original's record.
+  The late resends of one original make one `"unmatched"` record of their own. Each keeps
+  `"resend":true`, and their delays count from the earliest of them. The record is sorted like any
+  other, and in a tie it goes by the lowest of its lines.
 - A delay counts from the event's earliest copy.
 - When the rules allow several choices, the most matches win, and then the closest in time. If a
   body repeats within the window, that may not be what really happened.
 - `--window` has no default, and is a whole number of microseconds. Two copies that are exactly the
   window apart can match.
 - Two copies in one archive never match each other, even if they're identical. They share a record
-  only as an original and its resends.
+  only as an original and its resends, or as the late resends of one original.
 - An archive's order is that of its lines. Its times may tie or go backward.
 - Bodies are compared byte for byte, including their spaces. An empty body is a bad line.
 - Blank lines, a byte-order mark and the CR of a CR LF are ignored.
@@ -73,7 +71,7 @@
   The limit is 4,000,000 divided by the number of records so far, and at least 32. Each record of a
   crowded body weighs only the copies that are next in turn, around the closest in time, or lined up
   by a run of 24 bodies that the archive has just once, or by the best matches of the uncrowded
-  bodies. If eight rounds don't finish that, each record takes the next copy that it can. The nine
+  bodies. If eight rounds don't finish that, each record takes the next copy that it can. The ten
   rules still hold, but many more copies may be left unmatched if a relay's clock runs backward, or
   if its delay spans many repeats and it loses a fifth of its copies.
 - Being rare earns a body no precedence over a crowded one, with one exception. A *lone alarm* is

@@ -96,11 +96,18 @@ That prints one record. It's an `"event"` only if two or more relays carried it:
 A real repeat within TIME is taken for a resend, so keep TIME below the period of your fastest
 heartbeat.
 
-No record spans more than the window. A resend that's *late*, more than the window after its
-record's earliest copy, becomes an original, and so makes an extra record. So choose a window that
-covers your relays' delays plus TIME. A million copies take about as long as without `--resend`,
-unless some are late. Their sensors are then matched again, which takes up to twice as long for
-distinct readings, and took four times as long in the worst case that was tried.
+No record spans more than the window, so a TIME above the window acts as the window. A resend is
+*late* if it's more than the window after the earliest copy in its original's record. It's still a
+resend, and is never matched. The late resends of one original get a record of their own:
+
+    {"kind":"unmatched","body":"gate-2 open","copies":[{"relay":"west.log","line":2,"time":"2027-01-07T08:00:05.2Z","delay_ms":0,"resend":true}]}
+
+**These records aren't events.** To count events, leave out each record whose first copy has
+`"resend":true`. A window that's narrower than your relays' delays plus TIME can cause them. So can
+a heartbeat that repeats within the window, however short the delays are, since a copy may then be
+matched with an earlier beat. Give such a sensor a window that's shorter than its period.
+
+A million copies take about as long as without `--resend`, whether or not some are late.
 
 ## What's proved
 For archives of any size, in a run that doesn't panic or run out of memory:

@@ -172,14 +172,9 @@ fn main() -> u8 {
     }
   }
 
-  // No two of a sensor's records could be one.
+  // No two of a sensor's records could be one, leaving aside those of late resends.
   claim before report.print(tracks, _) {
     every _, track in tracks.by_sensor { splitting.has_no_split(track.grouping) }
-  }
-
-  // No resend takes a record beyond its window.
-  claim before report.print(tracks, _) {
-    every _, track in tracks.by_sensor { track.is_on_time() }
   }
 
   // They have every copy that a reader parsed, whatever happened on the way to the matcher.
@@ -220,7 +215,6 @@ fn main() -> u8 {
   // A failed lookup is usually reported by that archive's reader, along with the other failures.
   if repeat is :unknown(e) { return complain(exit_bad_argument, e.unquoted()) }
 
-  matcher.finish()
   if not matcher.has_matched(outcomes.receipts) {
     panic("copies went missing between a reader and the matcher")
   }

@@ -67,9 +67,6 @@ pub fn Matcher.receive(edit self, take delivery: Delivery) {
   }
 }
 
-// Ends the matching, once every archive has been received.
-pub fn Matcher.finish(edit self) { @tracks.settle() }
-
 // Returns true if each archive was matched with just the copies that its reader parsed. No proof
 // follows them through the mailbox, so this is what shows that none went missing.
 pub fn Matcher.has_matched(self, receipts: [Receipt]) -> Bool {

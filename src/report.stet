@@ -143,9 +143,54 @@ fn fastest_first(track: Track, members: [Member]) -> List<Item> {
   items
 }
 
-fn line_for(track: Track, take sensor: Text??, relays: [Text], id: Size, items: [Item]) -> Line {
+// Returns true for a resend that's more than the window after the earliest copy in its original's
+// record.
+fn is_late(track: Track, item: Item) -> Bool {
+  if item.resend is none { return false }
+  id = track.grouping.archives[item.member.archive].records[item.member.position]
+  copy_of(track, item).time - track.grouping.records[id].earliest > track.grouping.window
+}
+
+// Returns the copies that are printed in the record which has these originals.
+fn on_time(track: Track, members: [Member]) -> List<Item> {
+  var items = fastest_first(track, members)
+  items.retain(item => not is_late(track, item))
+  items
+}
+
+// Returns a record for each original that has late resends, with just those.
+fn late_records(track: Track) -> List<List<Item>> {
+  var records = List<List<Item>>()
+  for archive, source in track.resends {
+    for position, listed in source {
+      if listed.is_empty() { continue }
+      late =
+        fastest_first(track, [Member { archive, position }]).filter(item => is_late(track, item))
+      if not late.is_empty() { records.push(late) }
+    }
+  }
+
+  records
+}
+
+// A track's records. The grouping's keep their ids, and those of late resends are numbered on from
+// there.
+data Records { members: List<List<Member>>, late: List<List<Item>> }
+
+fn Records.new(track: Track) -> Records {
+  Records { members: members_by_record(track.grouping), late: late_records(track) }
+}
+
+fn Records.count(self) -> Int { @members.size + @late.size }
+
+// Returns a record's copies, in the order that they're printed.
+fn Records.items(self, track: Track, id: Size) -> List<Item> {
+  if id < @members.size { on_time(track, @members[id]) } else { @late[id - @members.size] }
+}
+
+fn line_for(track: Track, take sensor: Text??, relays: [Text], items: [Item]) -> Line {
   claim result.sensor == old sensor
-  claim result.body == track.grouping.records[id].body
+  claim result.body == copy_of(track, items[0]).body
   claim (result.kind == :event) == any a in items {
     any b in items { a.member.archive != b.member.archive }
   }
@@ -163,35 +208,57 @@ fn line_for(track: Track, take sensor: Text??, relays: [Text], id: Size, items: 
     carrier.relay == relays[track.indexes[archive]]
       and carrier.line == relayed.line
       and carrier.time == relayed.stamp
-      and identical(carrier.delay_ms, F64(relayed.time - track.grouping.records[id].earliest) / 1e6)
+      and identical(carrier.delay_ms, F64(relayed.time - copy_of(track, items[0]).time) / 1e6)
       and carrier.resend == if item.resend is none { none } else { some(true) }
   }
 
-  record = track.grouping.records[id]
+  first = copy_of(track, items[0])
   copies = items.map(item => {
     relayed = copy_of(track, item)
     Carrier {
       relay: relays[track.indexes[item.member.archive]],
       line: relayed.line,
       time: relayed.stamp,
-      delay_ms: F64(relayed.time - record.earliest) / nanos_per_ms,
+      delay_ms: F64(relayed.time - first.time) / nanos_per_ms,
       resend: item.resend.map(_ => true),
     }
   })
 
   is_shared = items.any(item => item.member.archive != items[0].member.archive)
   kind: Kind = if is_shared { :event } else { :unmatched }
-  Line { kind, sensor, body: record.body, copies }
+  Line { kind, sensor, body: first.body, copies }
 }
 
 // A record to print. `track` is a position in `by_sensor`, and the first three fields give the
 // order.
 data Entry { earliest: RelayTime, first_archive: Size, first_line: Int, track: Size, id: Size }
 
-spec fn is_true_to(entry: Entry, tracks: Tracks) -> Bool {
+// Returns the entry for one of the records of the track at this position.
+fn Records.entry(self, track: Track, position: Size, id: Size) -> Entry {
+  claim result.track == position and result.id == id
+
+  (earliest, first) = if id < @members.size {
+    (track.grouping.records[id].earliest, Item { member: @members[id][0], resend: none })
+  } else {
+    late = @late[id - @members.size]
+    topmost = late.min_by(item => copy_of(track, item).line) else panic("no record is empty")
+    (copy_of(track, late[0]).time, topmost)
+  }
+
+  Entry {
+    earliest,
+    first_archive: track.indexes[first.member.archive],
+    first_line: copy_of(track, first).line,
+    track: position,
+    id,
+  }
+}
+
+spec fn is_true_to(entry: Entry, tracks: Tracks, records: [Records]) -> Bool {
   entry.track < tracks.by_sensor.size
-    and tracks.by_sensor.value_at(entry.track).grouping.records.get(entry.id) is some(record)
-    and record.earliest == entry.earliest
+    and records.get(entry.track) is some(listed)
+    and entry.id < listed.count()
+    and entry == listed.entry(tracks.by_sensor.value_at(entry.track), entry.track, entry.id)
 }
 
 spec fn are_distinct(entries: [Entry]) -> Bool {
@@ -202,27 +269,26 @@ spec fn are_distinct(entries: [Entry]) -> Bool {
   }
 }
 
-// Returns the members of each record of each track.
-fn members_by_track(tracks: Tracks) -> List<List<List<Member>>> {
+fn records_by_track(tracks: Tracks) -> List<Records> {
   claim result.size == tracks.by_sensor.size
   claim every position, listed in result {
-    listed == members_by_record(tracks.by_sensor.value_at(position).grouping)
+    listed == Records.new(tracks.by_sensor.value_at(position))
   }
 
-  tracks.by_sensor.map((_, track) => members_by_record(track.grouping))
+  tracks.by_sensor.map((_, track) => Records.new(track))
 }
 
 // Returns all the sensors' records, by earliest time, and then by their first archive and its line.
-fn in_order(tracks: Tracks, members: [List<List<Member>>]) -> List<Entry> {
+fn in_order(tracks: Tracks, records: [Records]) -> List<Entry> {
   // Each record is listed, only once, and nothing else is.
   claim every position in 0..tracks.by_sensor.size {
-    every id in 0..tracks.by_sensor.value_at(position).grouping.records.size {
+    every id in 0..records[position].count() {
       any entry in result { entry.track == position and entry.id == id }
     }
   }
 
   claim are_distinct(result)
-  claim every entry in result { is_true_to(entry, tracks) }
+  claim every entry in result { is_true_to(entry, tracks, records) }
   claim every j in 0..result.size {
     every i in 0..j { result[i].earliest <= result[j].earliest }
   }
@@ -232,31 +298,23 @@ fn in_order(tracks: Tracks, members: [List<List<Member>>]) -> List<Entry> {
     invariant are_distinct(entries) and every entry in entries { entry.track < position }
 
     track = tracks.by_sensor.value_at(position)
-    for id, record in track.grouping.records {
-      first = members[position][id][0]
-      entries.push(Entry {
-        earliest: record.earliest,
-        first_archive: track.indexes[first.archive],
-        first_line: original_of(track.grouping, first).line,
-        track: position,
-        id,
-      })
-    }
+    listed = records[position]
+    for id in 0..listed.count() { entries.push(listed.entry(track, position, id)) }
   }
 
   entries.sort_by(entry => (entry.earliest, entry.first_archive, entry.first_line))
   entries
 }
 
-fn text_for(tracks: Tracks, relays: [Text], members: [List<List<Member>>], entry: Entry) -> Text {
+fn text_for(tracks: Tracks, relays: [Text], records: [Records], entry: Entry) -> Text {
   spec own = tracks.by_sensor.value_at(entry.track)
-  spec listed = fastest_first(own, members[entry.track][entry.id])
+  spec listed = records[entry.track].items(own, entry.id)
   spec name = tracks.by_sensor.key_at(entry.track)
   claim result
     == if tracks.settings.field is none {
-      "{json.encode(line_for(own, none, relays, entry.id, listed))}\n"
+      "{json.encode(line_for(own, none, relays, listed))}\n"
     } else {
-      "{json.encode(line_for(own, some(name), relays, entry.id, listed))}\n"
+      "{json.encode(line_for(own, some(name), relays, listed))}\n"
     }
 
   track = tracks.by_sensor.value_at(entry.track)
@@ -266,8 +324,8 @@ fn text_for(tracks: Tracks, relays: [Text], members: [List<List<Member>>], entry
     some(tracks.by_sensor.key_at(entry.track))
   }
 
-  carriers = fastest_first(track, members[entry.track][entry.id])
-  "{json.encode(line_for(track, sensor, relays, entry.id, carriers))}\n"
+  carriers = records[entry.track].items(track, entry.id)
+  "{json.encode(line_for(track, sensor, relays, carriers))}\n"
 }
 
 // Prints a line for each record, earliest first. `relays` has the name of each archive.
@@ -276,27 +334,27 @@ pub fn print(tracks: Tracks, relays: [Text]) {
 
   // No record is skipped or repeated, and nothing else is printed.
   claim if succeeds {
-    listed = members_by_track(tracks)
+    listed = records_by_track(tracks)
     io.printed()
       == in_order(tracks, listed).flat_map(entry => text_for(tracks, relays, listed, entry).bytes)
   }
 
-  members = members_by_track(tracks)
-  order = in_order(tracks, members)
-  io.with_stdout(add => for entry in order { add(text_for(tracks, relays, members, entry)) })
+  records = records_by_track(tracks)
+  order = in_order(tracks, records)
+  io.with_stdout(add => for entry in order { add(text_for(tracks, relays, records, entry)) })
 }
 
 // No record is printed without a copy, and its delays count from the one that's printed first.
 pub proof fn delays_start_at_first_copy(track: Track, limit: Window?, id: Size) {
   require track.has_true_resends(limit), id < track.grouping.records.size
   claim if members_by_record(track.grouping) returns listed {
-    if fastest_first(track, listed[id]) returns items {
+    if on_time(track, listed[id]) returns items {
       items.size > 0 and copy_of(track, items[0]).time == track.grouping.records[id].earliest
     }
   }
 
   if members_by_record(track.grouping) returns listed {
-    if fastest_first(track, listed[id]) returns items {
+    if on_time(track, listed[id]) returns items {
       earliest = track.grouping.records[id].earliest
       prove every index, archive in track.grouping.archives {
         every position, record in archive.records {
@@ -315,9 +373,9 @@ pub proof fn delays_start_at_first_copy(track: Track, limit: Window?, id: Size) 
 // Resends or not, the copies that are printed together have the record's body, and are within the
 // window of each other.
 pub proof fn no_false_event(track: Track, limit: Window?, id: Size) {
-  require track.has_true_resends(limit), track.is_on_time(), id < track.grouping.records.size
+  require track.has_true_resends(limit), id < track.grouping.records.size
   claim if members_by_record(track.grouping) returns listed {
-    if fastest_first(track, listed[id]) returns items {
+    if on_time(track, listed[id]) returns items {
       every a in items {
         copy_of(track, a).body == track.grouping.records[id].body and every b in items {
           copy_of(track, a).time - copy_of(track, b).time <= track.grouping.window

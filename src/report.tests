@@ -48,3 +48,10 @@ test "resends go among the other copies by delay, then name, then line" {
   expect line.copies.map(each => "{each.relay}:{each.line}").join(" ")
     == "south:1 north:1 south:3 north:3 north:4 south:2 north:2"
 }
+
+test "a record of late resends goes by its earliest time, and then by its first line" {
+  north = "a@4000000 b@6000000 a@7000000 c@6000000 a@6000000 d@6500000"
+  expect lines_of(north, "a@0", Field.word(1), resend: 3_000_000)
+      .map(line => json.decode<Line>(line).copies.map(each => each.line))
+    == [[1, 1], [2], [5, 3], [4], [6]]
+}

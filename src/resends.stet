@@ -87,28 +87,3 @@ pub fn sift(take copies: List<RelayCopy>, limit: Window?) -> Sifted {
   for each in take copies { sifted.add(each, most) }
   sifted
 }
-
-// Adds an original and the resends that it had. The first that's after the deadline becomes an
-// original too, and those that follow are judged against that one.
-pub fn Sifted.add_again(
-  edit self,
-  original: RelayCopy,
-  resends: [RelayCopy],
-  deadline: i128,
-  limit: Window,
-) {
-  proved require @resends.size <= @originals.size
-  claim @resends.size <= @originals.size
-  claim @copies() == (old self).copies() + [original] + resends
-  claim every wider: Window {
-    if limit <= wider and are_resends(old @originals, old @resends, wider) {
-      are_resends(@originals, @resends, wider)
-    }
-  }
-
-  @originals.push(original)
-  first_late = resends.find_where(each => each.time > deadline)
-  for at, each in resends {
-    if first_late == at { @originals.push(each) } else { @add(each, limit) }
-  }
-}

@@ -31,10 +31,3 @@ test "any source is sifted as the rulebook says" (drawn: List<Drawn>, limit: Dig
   expect runs_in(words, limit).flat_map(run => run.map(_ => run[0]))
     == rulebook.original_lines(copies_of(words), limit)
 }
-
-test "the first resend that's after the deadline takes those that follow" {
-  copies = copies_of("a@0 a@2 a@3 a@4 a@1")
-  var sifted = sift(copies_of("a@0"), 5)
-  sifted.add_again(copies[0], copies[1..], 2, 5)
-  expect sifted.runs() == [[1], [1, 2], [3, 4], [5]]
-}

@@ -6,13 +6,9 @@ import ./search
 import ./sensors { Settings }
 import ./splitting
 
-// A resend that becomes an original can get a match that makes another one late, and so on all the
-// way through an archive. After this many rounds, a body that's still doing so loses its resends.
-const patient_rounds = 8
-
 // The grouping has only the archives that carried the sensor, since there may be many that didn't.
 // `indexes` has the index of each among all the archives. The grouping has their originals, and
-// `resends` has their other copies, each of which belongs to its original's record.
+// `resends` has their other copies.
 pub type Track {
   pub readonly grouping: Grouping,
   pub readonly indexes: List<Size> = [],
@@ -54,90 +50,6 @@ fn Track.add(edit self, index: Size, take source: Sifted) {
   @grouping = search.add_archive(so_far, take source.originals)
   @indexes.push(index)
   @resends.push(take source.resends)
-}
-
-// The last time that's within the window of all the copies in this original's record.
-fn Track.deadline(self, at: Size, position: Size) -> i128 {
-  @grouping.records[@grouping.archives[at].records[position]].earliest + @grouping.window
-}
-
-// No resend is late, which is more than the window after its record's earliest copy.
-pub spec fn Track.is_on_time(self) -> Bool {
-  every at, archive in @grouping.archives {
-    every position, id in archive.records {
-      if @resends.get(at) is some(listed) and @grouping.records.get(id) is some(record) {
-        every each in resends.of(listed, position) {
-          each.time - record.earliest <= @grouping.window
-        }
-      }
-    }
-  }
-}
-
-// Returns the bodies that have a late resend.
-fn Track.late_bodies(self) -> Set<Text> {
-  claim result.is_empty() == @is_on_time()
-
-  var bodies = Set<Text>()
-  for at, source in @resends {
-    for position, listed in source {
-      for each in listed {
-        if each.time > @deadline(at, position) { bodies.add(each.body) }
-      }
-    }
-  }
-
-  bodies
-}
-
-// Matches the same copies again, with the late resends as originals. The `strict` bodies keep only
-// the resends that can never be late, since they have their original's time.
-fn Track.rematched(self, limit: Window, strict: Set<Text>) -> Track {
-  claim result.grouping.window == @grouping.window and result.indexes == @indexes
-  claim result.has_true_resends(limit)
-  claim every index: Int { result.held(index) == @held(index) }
-
-  var fresh = Track.new(@grouping.window)
-  for at, archive in @grouping.archives {
-    invariant fresh.has_true_resends(limit)
-    invariant every index in @indexes[..at] { fresh.held(index) == @held(index) }
-
-    var source = Sifted {}
-    for position, original in archive.copies {
-      invariant resends.are_resends(source.originals, source.resends, limit)
-      invariant source.copies() == resends.interleaved(archive.copies[..position], @resends[at])
-
-      own_limit = if strict.has(original.body) { 0 } else { limit }
-      source.add_again(
-        original,
-        resends.of(@resends[at], position),
-        @deadline(at, position),
-        own_limit,
-      )
-    }
-
-    fresh.add(@indexes[at], source)
-  }
-
-  fresh
-}
-
-// Makes originals of resends until none is late. Each round makes at least one, so this ends.
-fn Track.settled(take self, limit: Window?) -> Track {
-  proved require @has_true_resends(limit)
-  claim result.is_on_time() and result.has_true_resends(limit)
-  claim if (old self).is_on_time() { identical(result, old self) }
-  claim result.grouping.window == old @grouping.window and result.indexes == old @indexes
-  claim every index: Int { result.held(index) == (old self).held(index) }
-
-  most = limit else return self
-  var track = self, rounds = 0
-  loop {
-    late = track.late_bodies()
-    if late.is_empty() { return track }
-    track = track.rematched(most, if rounds < patient_rounds { Set() } else { late })
-    rounds += 1
-  }
 }
 
 pub type Tracks {
@@ -317,31 +229,6 @@ pub fn Tracks.add_archive(edit self, take copies: List<RelayCopy>) {
     }
 
     @add_share(index, share)
-  }
-}
-
-// Keeps each record within its window, resends and all. It's for when every archive is in, since
-// any of them can give a record an earlier copy.
-pub fn Tracks.settle(edit self) {
-  claim every _, track in @by_sensor { track.is_on_time() }
-
-  // No copy is lost or moved, and a sensor with no late resend keeps its records as they are.
-  claim @archive_count == old @archive_count and identical(@settings, old @settings)
-  claim every index: Size {
-    every sensor: Text? { @held(index, sensor) == (old self).held(index, sensor) }
-  }
-
-  claim every sensor, track in old @by_sensor {
-    if track.is_on_time() { identical(@by_sensor.get(sensor), some(track)) }
-  }
-
-  // No sensor affects another.
-  claim every sensor, track in old @by_sensor {
-    identical(@by_sensor.get(sensor), some(track.settled(@settings.resend_limit(sensor))))
-  }
-
-  for sensor, edit track in @by_sensor {
-    track = replace(edit track, Track.new(0)).settled(@settings.resend_limit(sensor))
   }
 }
 

@@ -66,43 +66,3 @@ test "a copy that's more than its sensor's window after the original is no resen
   expect tracked(settings, ["s=a@0 s=a@2 s=b@0 s=b@5"]).record_count() == 2
   expect tracked(settings, ["s=a@0 s=a@3 s=b@0 s=b@6"]).record_count() == 4
 }
-
-// Spells each record, with each original's time followed by those of its resends, as in "4+5".
-fn settled(window: Window, resend: Window, archives: [Text]) -> List<Text> {
-  var tracks = tracked(Settings { window, resend }, archives)
-  tracks.settle()
-  track = tracks.by_sensor[none]
-  var records = List.filled(track.grouping.records.size, List<Text>())
-  for at, archive in track.grouping.archives {
-    for position, original in archive.copies {
-      copies = [original] + resends.of(track.resends[at], position)
-      records[archive.records[position]].push(copies.map(each => each.stamp).join("+"))
-    }
-  }
-
-  records.map(record => record.join(" ")).sorted()
-}
-
-test "a resend may be at the end of its record's window, but not beyond it" {
-  expect settled(5, 3, ["a@0", "a@4 a@5 a@6 a@7"]) == ["0 4+5", "6+7"]
-  expect settled(5, 3, ["a@4 a@5 a@6 a@7", "a@0"]) == ["4+5 0", "6+7"]
-}
-
-test "late resends can match each other, and then have late resends of their own" {
-  expect settled(50, 90, ["a@0", "a@10 a@51", "a@10 a@52"]) == ["0 10 10", "51 52"]
-  expect settled(50, 90, ["a@0", "a@1 a@51", "a@100 a@102"]) == ["0 1", "102", "51 100"]
-}
-
-// Each pair's resend is late once the pair has matched the resend before it.
-fn chain_of(pairs: Int) -> List<Text> {
-  var archives: List<Text> = ["b@0 b@1 a@0 ", "b@0 "]
-  for pair in 1..=pairs { archives[pair % 2].add("a@{11 * pair - 2} a@{11 * pair} ") }
-  archives[0].add("a@1000 a@1000 a@1001")
-  archives
-}
-
-test "a body that's still late after eight rounds loses its resends, and no other body does" {
-  expect settled(10, 2, chain_of(8)).filter(each => each.contains("+"))
-    == ["0+1 0", "1000+1000+1001"]
-  expect settled(10, 2, chain_of(9)).filter(each => each.contains("+")) == ["0+1 0", "1000+1000"]
-}
