@@ -73,12 +73,15 @@ fn best_score(left: [RelayCopy], right: [RelayCopy], window: Int) -> (Int, Int) 
   above[right.size]
 }
 
-test "two archives get the most matches, with the least delay" (drawn: List<Drawn>, window: Digit) {
-  archives = deal(drawn, 2)
-  pairs = sightings(grouped(window, archives)).filter(each => each.size == 2)
+fn expect_best_score(grouping: Grouping) {
+  pairs = sightings(grouping).filter(each => each.size == 2)
   total_delay = pairs.sum(pair => Int(pair[0].time - pair[1].time).abs())
   expect (pairs.size, -total_delay)
-    == best_score(copies_of(archives[0]), copies_of(archives[1]), window)
+    == best_score(grouping.archives[0].copies, grouping.archives[1].copies, Int(grouping.window))
+}
+
+test "two archives get the most matches, with the least delay" (drawn: List<Drawn>, window: Digit) {
+  expect_best_score(grouped(window, deal(drawn, 2)))
 }
 
 // Groups the archives with a small limit, so that even short ones are crowded.
@@ -294,4 +297,33 @@ test "rare bodies show where to look, when lost copies leave no run of bodies wh
     List.filled_by(1000, event => event % 7 != 2),
     32,
   )
+}
+
+// A sensor stays in one state for a while, and each relay is up or down for a while.
+data Phase { state: samples.Body, length: Digit, is_first_up: Bool, is_second_up: Bool }
+
+test "whatever a sensor's states and two relays' outages, crowding costs no match and no closeness" (
+  phases: [Phase; 12],
+  delays: (Digit, Digit),
+) {
+  var first = "", second = "", event = 0
+  for phase in phases {
+    for _ in 0..2 + 2 * phase.length {
+      if phase.is_first_up { first.add("{phase.state.name}@{event + 3 * delays.0} ") }
+      if phase.is_second_up { second.add("{phase.state.name}@{event + 3 * delays.1} ") }
+      event += 1
+    }
+  }
+
+  expect_best_score(grouped_in_a_crowd(30, [first, second]))
+}
+
+test "nor does it for any two archives whose times go forward, unless there's a lone alarm" (
+  drawn: List<Drawn>,
+  window: Digit,
+) {
+  archives = deal(drawn.sorted_by(each => each.time), 2)
+  if rulebook.lone_pairs(copies_of(archives[0]), copies_of(archives[1]), window).is_empty() {
+    expect_best_score(grouped_in_a_crowd(window, archives))
+  }
 }

@@ -49,3 +49,18 @@ pump 10 100 100 250 0-150 '' > /dev/null
 expect_counts '130000 150 129800' --window 5s
 pump 10 100 100 250 '' 1000-1150 > /dev/null
 expect_counts '130000 150 129750' --window 5s
+
+# The true events keep every rule, so there's never a need for more records than events.
+while read -r shape; do
+  events=$(eval "pump $shape")
+  timeout 50 "$PROGRAM" --window 5s north south > out
+  records=$(wc -l < out)
+  [ "$records" -le "$events" ] || { echo "pump $shape: $records records for $events events"; exit 1; }
+done << END
+10 100 100 250 '' 0-10
+10 100 100 4900 '' 0-150,60000-70050
+10 30 30 2250 5000-5710,70000-90000 1000-2000,100000-101050
+10 1 700 2250 5000-5710,70000-90000 1000-2000,89000-101050
+1 1000 1000 250 40000-60000 0-1500
+1 900 1100 4900 '' 0-1500
+END
