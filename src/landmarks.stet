@@ -19,14 +19,14 @@ fn only_starts(codes: [Size]) -> Map<[Size], Size?> {
 }
 
 // The records and copies that are still to be matched, and a code for the body of each.
-data Unmatched {
+pub data Unmatched {
   ids: List<Size> = [],
   record_codes: List<Size> = [],
   positions: List<Size> = [],
   copy_codes: List<Size> = [],
 }
 
-fn Unmatched.new(joining: Joining, order: [Size]) -> Unmatched {
+pub fn Unmatched.new(joining: Joining, order: [Size]) -> Unmatched {
   var left = Unmatched {}, codes = Map<Str, Size>()
   for position, matched in joining.matched_records() {
     if matched is not none { continue }

@@ -91,3 +91,24 @@ pub fn original_lines(source: [RelayCopy], resend: i128) -> List<Int> {
 
   lines
 }
+
+// Returns the best (matches, -total delay), by the textbook table for a common subsequence.
+pub fn best_score(left: [RelayCopy], right: [RelayCopy], window: Int) -> (Int, Int) {
+  var above = List.filled(right.size + 1, (0, 0))
+  for a in left {
+    var scores: List<(Int, Int)> = [(0, 0)]
+    for at, b in right {
+      var options: List<(Int, Int)> = [scores[at], above[at + 1]]
+      delay = Int(a.time - b.time).abs()
+      if a.body == b.body and delay <= window {
+        options.push((above[at].0 + 1, above[at].1 - delay))
+      }
+
+      scores.push(options.max() else panic("there are at least two options"))
+    }
+
+    above = scores
+  }
+
+  above[right.size]
+}

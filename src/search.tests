@@ -52,32 +52,11 @@ test "any archives keep the rules, and no event is split" (drawn: List<Drawn>, w
   expect_rules(grouped(window, deal(drawn, each(2, 3, 5))))
 }
 
-// Returns the best (matches, -total delay), by the textbook table for a common subsequence.
-fn best_score(left: [RelayCopy], right: [RelayCopy], window: Int) -> (Int, Int) {
-  var above = List.filled(right.size + 1, (0, 0))
-  for a in left {
-    var scores: List<(Int, Int)> = [(0, 0)]
-    for at, b in right {
-      var options: List<(Int, Int)> = [scores[at], above[at + 1]]
-      delay = Int(a.time - b.time).abs()
-      if a.body == b.body and delay <= window {
-        options.push((above[at].0 + 1, above[at].1 - delay))
-      }
-
-      scores.push(options.max() else panic("there are at least two options"))
-    }
-
-    above = scores
-  }
-
-  above[right.size]
-}
-
 fn expect_best_score(grouping: Grouping) {
   pairs = sightings(grouping).filter(each => each.size == 2)
   total_delay = pairs.sum(pair => Int(pair[0].time - pair[1].time).abs())
   expect (pairs.size, -total_delay)
-    == best_score(grouping.archives[0].copies, grouping.archives[1].copies, Int(grouping.window))
+    == rulebook.best_score(grouping.archives[0].copies, grouping.archives[1].copies, Int(grouping.window))
 }
 
 test "two archives get the most matches, with the least delay" (drawn: List<Drawn>, window: Digit) {
