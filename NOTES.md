@@ -68,12 +68,19 @@ None.
   with three or more, one late copy can split the events that overtook it, the result may not have
   the fewest records possible, and renaming an archive can change a close call.
 - A body is *crowded* in an archive if it comes more than a limit of times within twice the window.
-  The limit is 4,000,000 divided by the number of records so far, and at least 32. Each record of a
-  crowded body weighs only the copies that are next in turn, around the closest in time, or lined up
-  by a run of 24 bodies that the archive has just once, or by the best matches of the uncrowded
-  bodies. If eight rounds don't finish that, each record takes the next copy that it can. The ten
-  rules still hold, but many more copies may be left unmatched if a relay's clock runs backward, or
-  if its delay spans many repeats and it loses a fifth of its copies.
+  The limit is 4,000,000 divided by the number of records so far, and at least 32.
+- If a body is crowded, each record is compared with the copies that are within a *radius* of the
+  closest in time. That's 500,000,000 copies divided by the number of records so far, and at least
+  1,024. If the radius covers the window and no time goes backward, the best matches win as usual,
+  apart from lone alarms. They also do, at any delay, if every record or every copy can be matched
+  and their numbers differ by less than twice the radius. Closeness is then measured in steps that
+  grow with the window and the square of the records: 2 µs for 5 s and a million.
+- Otherwise each record of a crowded body weighs only the copies that are next in turn, around the
+  closest in time, or lined up by the best matches within the radius, by a run of 24 bodies that the
+  archive has just once, or by the best matches of the uncrowded bodies. If eight rounds don't finish
+  that, each record takes the next copy that it can. The ten rules still hold, but many more copies
+  may be left unmatched if a relay's clock runs backward, or if its delay spans more copies than the
+  radius.
 - Being rare earns a body no precedence over a crowded one, with one exception. A *lone alarm* is
   two copies that could match, where neither has another copy of its body within twice the window in
   its own archive. It outranks any number of crowded matches, but not those of other bodies. So

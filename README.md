@@ -28,6 +28,16 @@ the bodies that repeat very often, so that a stuck sensor can't hide it. This ca
 If two relays each lose a different one of two nearby alarms, the two that are left look like one
 event, and the heartbeats between them are split.
 
+Two relays with outages or lost copies give no more records than there were events, even for a fast
+sensor that's stuck or switches between states. Apart from such alarms, these limits remain, and
+none gives a warning:
+- Both relays have to keep the events' order, with clocks that don't go backward.
+- Fewer than 1,024 copies should reach a relay in the time between an event's two copies. That's a
+  delay of 10 s at one copy in 10 ms. Smaller archives are allowed more (see NOTES.md).
+- With three or more relays, an early match is never undone, so some events may still be split.
+- The count can be too low, and delays wrong, since the most matches win. If each relay misses
+  different repeats of a body, those that are left may be paired up.
+
 If a relay was still writing, its last line may be cut short. So a last line with no LF is kept as a
 copy, with a warning on standard error that doesn't change the exit code:
 
@@ -48,7 +58,7 @@ are printed.
 Every copy is held in memory. On four cores, two million copies in 8 archives take about 3 s and
 500 MB. The time grows with copies times archives, so a million in 200 archives take about 15 s.
 Bodies that repeat often within the window cost more: two million in 2 archives take about 9 s and
-1.6 GB.
+600 MB if the window spans 500 copies, and about 20 s and 1.7 GB if it spans 5,000.
 
 ## Matching each sensor on its own
 Two sensors' events often reach two relays in opposite orders, and then one of them is split. With
@@ -159,11 +169,12 @@ The command panics, before it prints a record, if one of these fails:
 ## What's only tested
 - That an archive reaches the matcher unchanged, and is printed under its own name.
 - Which matches are chosen. For two archives without a crowded body (see NOTES.md), no other choice
-  has more matches, or as many with less delay. With crowded bodies, relays that carry every event
-  in order give one record for each, and two relays with outages or a few lost copies give no more
-  records than events. On drawn streams of three heartbeats and 1% alarms, two or four relays that
-  each lose 2% give within 1% of the true count. A stuck sensor that's crowded hides no lone alarm.
-  NOTES.md says where the choice can be poor.
+  has more matches, or as many with less delay. The same goes for crowded bodies, if times go
+  forward, there's no lone alarm and the radius covers the window. With crowded bodies, relays that
+  carry every event in order give one record for each, and two relays with outages or lost copies
+  give no more records than events, within the limits above. On drawn streams of three heartbeats
+  and 1% alarms, two or four relays that each lose 2% give within 1% of the true count. A stuck
+  sensor that's crowded hides no lone alarm. NOTES.md says where the choice can be poor.
 - That archives are taken in order of name, and that records with the same earliest time are in the
   order of their first archive and line.
 - That the readers' speed and the order of the arguments don't change the output, and that a failed

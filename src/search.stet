@@ -1,5 +1,6 @@
 // Finds the matches for a new archive. It only proposes them, so a mistake here can't break the
 // rules in the grouping module. Its own claims say that it goes on until no match is left to make.
+import ./alignment
 import ./archive { RelayCopy, RelayTime }
 import ./chains { Candidate, Chains }
 import ./grouping { Grouping, Joining, Match }
@@ -15,6 +16,9 @@ type Limit = Int where it >= 4
 
 // Few records can afford to weigh more copies each.
 fn limit_for(record_count: Size) -> Limit { max(32, 4_000_000 / max(record_count, 1)) }
+
+// How far an alignment looks to each side. A copy costs it far less than one that's weighed.
+fn radius_for(record_count: Size) -> Size { max(1024, 500_000_000 / max(record_count, 1)) }
 
 // If a crowded body's times run backward, all its records may weigh the same few copies, and a
 // round then matches only those. After this many rounds, such bodies are swept instead.
@@ -276,9 +280,29 @@ fn propose_alarms(joining: Joining, order: [Size], alarms: Map<Size, Size>) -> L
   chains.best()
 }
 
-// Makes the matches that no crowded body may hinder. Returns the ways to line up the records that
-// are left.
-fn match_first(edit joining: Joining, order: [Size], limit: Limit) -> List<Map<Size, Size>> {
+// Returns the best chain that can be found for all the bodies together, when some are crowded.
+fn propose_in_crowd(
+  joining: Joining,
+  order: [Size],
+  line_ups: [Map<Size, Size>],
+  limit: Limit,
+  radius: Size,
+) -> List<Match> {
+  found = alignment.find(joining, order, radius)
+  if found.is_best { return found.chain }
+
+  aligned = Map.of(found.chain, each => (each.id, each.position))
+  propose(joining, order, unmatched_by_body(joining, limit), [aligned] + line_ups, limit) else []
+}
+
+// Makes the matches that no crowded body may hinder, and then the best chain of the rest. Returns
+// the ways to line up the records that are left.
+fn match_first(
+  edit joining: Joining,
+  order: [Size],
+  limit: Limit,
+  radius: Size,
+) -> List<Map<Size, Size>> {
   claim identical(joining.grouping, old joining.grouping) and joining.copies == old joining.copies
 
   var bodies = unmatched_by_body(joining, limit), crowded = Set<Text>()
@@ -305,22 +329,23 @@ fn match_first(edit joining: Joining, order: [Size], limit: Limit) -> List<Map<S
   // An alarm that lost to those others yields only to the ones that are still worth making when
   // all bodies are weighed together.
   if alarms.any((id, position) => joining.allows(id, position)) {
-    best = propose(joining, order, unmatched_by_body(joining, limit), line_ups, limit) else []
+    best = propose_in_crowd(joining, order, line_ups, limit, radius)
     _ = joining.accept(best.filter(each => not crowded.has(joining.copies[each.position].body)))
     _ = joining.accept(propose_alarms(joining, order, alarms))
   }
 
+  _ = joining.accept(propose_in_crowd(joining, order, line_ups, limit, radius))
   line_ups
 }
 
 // Makes matches until none is left to make. Returns the number of rounds, counting `match_first` as
 // one. Each visits the whole grouping.
-fn match_all(edit joining: Joining, limit: Limit) -> Int {
+fn match_all(edit joining: Joining, limit: Limit, radius: Size) -> Int {
   claim identical(joining.grouping, old joining.grouping) and joining.copies == old joining.copies
   claim splitting.is_exhausted(joining)
 
   order = timeline.by_sequence(joining.grouping)
-  line_ups = match_first(edit joining, order, limit)
+  line_ups = match_first(edit joining, order, limit, radius)
 
   // A chain can also pass over a lawful match, since `order` ranks records that no archive does.
   var rounds = 1
@@ -333,12 +358,17 @@ fn match_all(edit joining: Joining, limit: Limit) -> Int {
   rounds
 }
 
-fn add_with_limit(take grouping: Grouping, take copies: List<RelayCopy>, limit: Limit) -> Grouping {
+fn add_with_limit(
+  take grouping: Grouping,
+  take copies: List<RelayCopy>,
+  limit: Limit,
+  radius: Size,
+) -> Grouping {
   claim result.extends(old grouping, old copies)
   claim if splitting.has_no_split(old grouping) { splitting.has_no_split(result) }
 
   var joining = Joining.new(grouping, copies)
-  _ = match_all(edit joining, limit)
+  _ = match_all(edit joining, limit, radius)
 
   spec exhausted = joining
   joined = joining.finish()
@@ -354,6 +384,6 @@ pub fn add_archive(take grouping: Grouping, take copies: List<RelayCopy>) -> Gro
   claim result.extends(old grouping, old copies)
   claim if splitting.has_no_split(old grouping) { splitting.has_no_split(result) }
 
-  limit = limit_for(grouping.records.size)
-  add_with_limit(grouping, copies, limit)
+  record_count = grouping.records.size
+  add_with_limit(grouping, copies, limit_for(record_count), radius_for(record_count))
 }

@@ -55,19 +55,30 @@ test "any archives keep the rules, and no event is split" (drawn: List<Drawn>, w
 fn expect_best_score(grouping: Grouping) {
   pairs = sightings(grouping).filter(each => each.size == 2)
   total_delay = pairs.sum(pair => Int(pair[0].time - pair[1].time).abs())
-  expect (pairs.size, -total_delay)
-    == rulebook.best_score(grouping.archives[0].copies, grouping.archives[1].copies, Int(grouping.window))
+  expect (pairs.size, -total_delay) == rulebook.best_score(
+    grouping.archives[0].copies,
+    grouping.archives[1].copies,
+    Int(grouping.window),
+  )
 }
 
 test "two archives get the most matches, with the least delay" (drawn: List<Drawn>, window: Digit) {
   expect_best_score(grouped(window, deal(drawn, 2)))
 }
 
-// Groups the archives with a small limit, so that even short ones are crowded.
-fn grouped_in_a_crowd(window: Window, archives: [Text], limit: Limit = 4) -> Grouping {
+fn grouped_within(window: Window, archives: [Text], limit: Limit, radius: Size) -> Grouping {
   var grouping = Grouping.new(window)
-  for words in archives { grouping = add_with_limit(grouping, copies_of(words), limit) }
+  for words in archives {
+    grouping = add_with_limit(grouping, copies_of(words), limit, radius)
+  }
+
   grouping
+}
+
+// Groups the archives with a small limit, so that even short ones are crowded. The alignment sees
+// none of the window, a little of it, or all.
+fn grouped_in_a_crowd(window: Window, archives: [Text], limit: Limit = 4) -> Grouping {
+  grouped_within(window, archives, limit, each(0, 3, 1024))
 }
 
 // Returns `count` copies of one body, `step` apart.
@@ -81,6 +92,12 @@ test limit_for {
   121_212   => 33
   125_000   => 32
   9_000_000 => 32
+}
+
+test radius_for {
+  0         => 500_000_000
+  130_000   => 3846
+  9_000_000 => 1024
 }
 
 test "a body is crowded if it comes more than the limit of times within twice the window" {
@@ -179,7 +196,7 @@ fn Stretch.words(self) -> Text { stuck(200, @start, @step) }
 test "however a stuck sensor's times run, a few rounds finish the search" {
   first = each(Stretch.all).words() + each(Stretch.all).words()
   var joining = Joining.new(grouped(100, [first]), copies_of(each(Stretch.all).words()))
-  expect match_all(edit joining, 4) <= 10
+  expect match_all(edit joining, 4, each(0, 3, 1024)) <= 10
 }
 
 test "a relay that's a whole window behind a stuck sensor is matched in full" {
@@ -281,10 +298,8 @@ test "rare bodies show where to look, when lost copies leave no run of bodies wh
 // A sensor stays in one state for a while, and each relay is up or down for a while.
 data Phase { state: samples.Body, length: Digit, is_first_up: Bool, is_second_up: Bool }
 
-test "whatever a sensor's states and two relays' outages, crowding costs no match and no closeness" (
-  phases: [Phase; 12],
-  delays: (Digit, Digit),
-) {
+// Returns the two archives. The relays are at most 27 units of time apart.
+fn switching(phases: [Phase], delays: (Digit, Digit)) -> List<Text> {
   var first = "", second = "", event = 0
   for phase in phases {
     for _ in 0..2 + 2 * phase.length {
@@ -294,7 +309,14 @@ test "whatever a sensor's states and two relays' outages, crowding costs no matc
     }
   }
 
-  expect_best_score(grouped_in_a_crowd(30, [first, second]))
+  [first, second]
+}
+
+test "whatever a sensor's states and two relays' outages, crowding costs no match and no closeness" (
+  phases: [Phase; 12],
+  delays: (Digit, Digit),
+) {
+  expect_best_score(grouped_within(30, switching(phases, delays), 4, 1024))
 }
 
 test "nor does it for any two archives whose times go forward, unless there's a lone alarm" (
@@ -303,6 +325,15 @@ test "nor does it for any two archives whose times go forward, unless there's a 
 ) {
   archives = deal(drawn.sorted_by(each => each.time), 2)
   if rulebook.lone_pairs(copies_of(archives[0]), copies_of(archives[1]), window).is_empty() {
-    expect_best_score(grouped_in_a_crowd(window, archives))
+    expect_best_score(grouped_within(window, archives, 4, 1024))
   }
+}
+
+test "a window that's too wide to align makes no extra records, if the delay is in the radius" (
+  phases: [Phase; 12],
+  delays: (Digit, Digit),
+) {
+  carried = phases.filter(phase => phase.is_first_up or phase.is_second_up)
+  expect grouped_within(200, switching(phases, delays), 4, 28).records.size
+    <= carried.sum(phase => 2 + 2 * phase.length)
 }
