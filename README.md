@@ -130,18 +130,20 @@ For archives of any size, in a run that doesn't panic or run out of memory:
   records are worked out from those, its window and `--resend` alone. Without `--sensor`, all copies
   are one sensor's. Finding a body's sensor is only tested.
 - **Resends.** Without `--resend`, every copy is an original. With it, each resend has the body of
-  its sensor's latest original in that archive, and comes from 0 to TIME after it. Unless the sensor
-  has a late resend (see below), every such copy within the window of that original is a resend, and
-  the originals are matched as if the resends weren't there.
-- **Matching.** Every copy is in exactly one record, a resend in its original's, and no record is
-  empty. The copies in a record, resends included, have equal bodies and are all within the window
-  of each other. Its originals come from different archives. The window is the one that was parsed
-  from `--window`, to the nanosecond, unless the sensor has its own. Reading those from
-  `--window-for` is only tested.
+  its sensor's latest original in that archive, and comes from 0 to TIME after it. Every such copy
+  within the window of that original is a resend. No resend is matched, late or not, and the
+  originals are matched as if the resends weren't there.
+- **Matching.** Every copy is in exactly one record, and no record is empty. A resend is in its
+  original's, unless it's late, and then it's with just that original's other late resends. The
+  copies in a record, resends included, have equal bodies and are all within the window of each
+  other. Its originals come from different archives. The window is the one that was parsed from
+  `--window`, to the nanosecond, unless the sensor has its own. Reading those from `--window-for` is
+  only tested.
 - **Order.** No two matches of one sensor cross: two of its events that share two archives have
   their originals in the same order in both.
 - **No needless split.** Two of a sensor's records are left apart only if joining them would mix
-  bodies, exceed the window, cross a match, or put two originals from one archive together.
+  bodies, exceed the window, cross a match, or put two originals from one archive together. The one
+  exception is a record of late resends, which is never joined with another.
 - **Printing.** Unless writing fails, the output is one line for each record of each sensor,
   earliest first, and nothing else. A line has the record's body, its sensor if there's a
   `--sensor`, and each of its copies once, with the copy's own line number and time, and a mark if
@@ -149,11 +151,6 @@ For archives of any size, in a run that doesn't panic or run out of memory:
   record is an `"event"` if they come from two or more archives, and otherwise it's `"unmatched"`.
 - **Failing.** No record is printed if a reader failed. Once the command line is accepted, the exit
   code is 0 only if every record was printed.
-
-Once a sensor has a late resend, the proofs don't say which of its copies stay resends. Any of them
-may become an original, even one that's on time, and the rules above then treat it as one. So it may
-get a record of its own, or be matched with another event's copy. At worst, a body loses nearly all
-its resends, with no warning (see NOTES.md).
 
 The proofs rely on the standard library to read files, parse times and the command line, and write
 JSON. They don't follow an archive through the mailbox, from its reader to the matcher.
@@ -187,14 +184,13 @@ The command panics, before it prints a record, if one of these fails:
 - Which sensor a body names, which FIELD and NAME=TIME are accepted and what they mean, and the
   warnings about sensors. On generated archives, each sensor's printed records are compared with
   those of a run without `--sensor` in which the other sensors' lines are blank.
-- Which resends become originals when some are late, and that matching again comes to an end. On
-  generated archives, the records are compared with those of a run in which the resends' lines are
-  blank. They differ only if a resend is late, and then they still keep the rules above.
+- The whole command with `--resend`. On generated archives, the records are compared with those of a
+  run in which the resends' lines are blank, and each resend is then listed as described above.
 - The JSON's names and spelling. The printed output is also checked against the rules above on
   generated archives, and at the window's last nanosecond.
 - That one writer can feed hundreds of pipes in any order, that too many pipes fail with exit code
   2, and that hundreds of plain files work when fewer may be open.
 - That large archives finish, even with a stuck sensor whose times run backward or miss the window.
 - That a million copies from 200 sensors or 100,000, whose paths differ, give one record per event.
-- That a million copies with 2% resent give one record per event, and that a long chain of late
-  resends finishes.
+- That a million copies with 2% resent give one record per event, and that resends which
+  could set off a long chain of late ones don't slow the run.

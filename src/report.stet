@@ -121,10 +121,34 @@ fn with_resends(track: Track, members: [Member]) -> List<Item> {
   items
 }
 
-// Returns the members and their resends in order of delay, then of archive, and then of line.
-fn fastest_first(track: Track, members: [Member]) -> List<Item> {
+// The item is a resend that's more than the window after the earliest copy in its original's
+// record.
+spec fn is_late_resend(item: Item, track: Track) -> Bool {
+  item.resend is some(at)
+    and track.resends.get(item.member.archive) is some(listed)
+    and resends.of(listed, item.member.position).get(at) is some(resent)
+    and track.grouping.archives.get(item.member.archive) is some(archive)
+    and archive.records.get(item.member.position) is some(id)
+    and track.grouping.records.get(id) is some(record)
+    and resent.time - record.earliest > track.grouping.window
+}
+
+fn is_late(track: Track, item: Item) -> Bool {
+  claim result == is_late_resend(item, track)
+
+  if item.resend is none { return false }
+  id = track.grouping.archives[item.member.archive].records[item.member.position]
+  copy_of(track, item).time > track.grouping.records[id].earliest + track.grouping.window
+}
+
+// Returns the members' late resends, or else the members and their other resends. They're in order
+// of delay, then of archive, and then of line.
+fn fastest_first(track: Track, members: [Member], late: Bool) -> List<Item> {
   // Each of them is listed, only once, and nothing else is.
-  claim every item: Item { result.has(item) == belongs(item, track, members) }
+  claim every item: Item {
+    result.has(item) == (belongs(item, track, members) and is_late_resend(item, track) == late)
+  }
+
   claim if is_by_archive(members) { has_no_repeat(result) }
   claim every j in 0..result.size {
     every i in 0..j {
@@ -135,6 +159,7 @@ fn fastest_first(track: Track, members: [Member]) -> List<Item> {
   }
 
   var items = with_resends(track, members)
+  items.retain(item => is_late(track, item) == late)
   items.sort_by(item => {
     relayed = copy_of(track, item)
     (relayed.time, item.member.archive, relayed.line)
@@ -143,49 +168,67 @@ fn fastest_first(track: Track, members: [Member]) -> List<Item> {
   items
 }
 
-// Returns true for a resend that's more than the window after the earliest copy in its original's
-// record.
-fn is_late(track: Track, item: Item) -> Bool {
-  if item.resend is none { return false }
-  id = track.grouping.archives[item.member.archive].records[item.member.position]
-  copy_of(track, item).time - track.grouping.records[id].earliest > track.grouping.window
+fn has_late_resend(track: Track, member: Member) -> Bool {
+  claim result == any at: Size { is_late_resend(Item { member, resend: at }, track) }
+
+  for at in 0..resends_of(track, member).size {
+    invariant every earlier in 0..at { not is_late_resend(Item { member, resend: earlier }, track) }
+
+    if is_late(track, Item { member, resend: at }) { return true }
+  }
+
+  false
 }
 
-// Returns the copies that are printed in the record which has these originals.
-fn on_time(track: Track, members: [Member]) -> List<Item> {
-  var items = fastest_first(track, members)
-  items.retain(item => not is_late(track, item))
-  items
-}
+// Returns the originals that have a late resend.
+fn late_members(track: Track) -> List<Member> {
+  // Each of them is listed, only once, and nothing else is.
+  claim every item: Item {
+    if is_late_resend(item, track) { result.has(item.member) }
+  }
 
-// Returns a record for each original that has late resends, with just those.
-fn late_records(track: Track) -> List<List<Item>> {
-  var records = List<List<Item>>()
+  claim every member in result {
+    any at: Size { is_late_resend(Item { member, resend: at }, track) }
+  }
+
+  claim every j in 0..result.size { not result[..j].has(result[j]) }
+
+  var members = List<Member>()
   for archive, source in track.resends {
-    for position, listed in source {
-      if listed.is_empty() { continue }
-      late =
-        fastest_first(track, [Member { archive, position }]).filter(item => is_late(track, item))
-      if not late.is_empty() { records.push(late) }
+    invariant every item: Item {
+      if is_late_resend(item, track) and item.member.archive < archive { members.has(item.member) }
+    }
+
+    for position in 0..source.size {
+      invariant all_before(members, archive, position)
+      invariant every item: Item {
+        if is_late_resend(item, track) and all_before([item.member], archive, position) {
+          members.has(item.member)
+        }
+      }
+
+      member = Member { archive, position }
+      if has_late_resend(track, member) { members.push(member) }
     }
   }
 
-  records
+  members
 }
 
-// A track's records. The grouping's keep their ids, and those of late resends are numbered on from
-// there.
-data Records { members: List<List<Member>>, late: List<List<Item>> }
+// A track's records. The grouping's keep their ids. After those, each original in `late` has one
+// for its late resends.
+data Records { members: List<List<Member>>, late: List<Member> }
 
 fn Records.new(track: Track) -> Records {
-  Records { members: members_by_record(track.grouping), late: late_records(track) }
+  Records { members: members_by_record(track.grouping), late: late_members(track) }
 }
 
 fn Records.count(self) -> Int { @members.size + @late.size }
 
 // Returns a record's copies, in the order that they're printed.
 fn Records.items(self, track: Track, id: Size) -> List<Item> {
-  if id < @members.size { on_time(track, @members[id]) } else { @late[id - @members.size] }
+  if id < @members.size { return fastest_first(track, @members[id], late: false) }
+  fastest_first(track, [@late[id - @members.size]], late: true)
 }
 
 fn line_for(track: Track, take sensor: Text??, relays: [Text], items: [Item]) -> Line {
@@ -240,7 +283,7 @@ fn Records.entry(self, track: Track, position: Size, id: Size) -> Entry {
   (earliest, first) = if id < @members.size {
     (track.grouping.records[id].earliest, Item { member: @members[id][0], resend: none })
   } else {
-    late = @late[id - @members.size]
+    late = @items(track, id)
     topmost = late.min_by(item => copy_of(track, item).line) else panic("no record is empty")
     (copy_of(track, late[0]).time, topmost)
   }
@@ -252,13 +295,6 @@ fn Records.entry(self, track: Track, position: Size, id: Size) -> Entry {
     track: position,
     id,
   }
-}
-
-spec fn is_true_to(entry: Entry, tracks: Tracks, records: [Records]) -> Bool {
-  entry.track < tracks.by_sensor.size
-    and records.get(entry.track) is some(listed)
-    and entry.id < listed.count()
-    and entry == listed.entry(tracks.by_sensor.value_at(entry.track), entry.track, entry.id)
 }
 
 spec fn are_distinct(entries: [Entry]) -> Bool {
@@ -280,6 +316,8 @@ fn records_by_track(tracks: Tracks) -> List<Records> {
 
 // Returns all the sensors' records, by earliest time, and then by their first archive and its line.
 fn in_order(tracks: Tracks, records: [Records]) -> List<Entry> {
+  require records.size == tracks.by_sensor.size
+
   // Each record is listed, only once, and nothing else is.
   claim every position in 0..tracks.by_sensor.size {
     every id in 0..records[position].count() {
@@ -288,7 +326,12 @@ fn in_order(tracks: Tracks, records: [Records]) -> List<Entry> {
   }
 
   claim are_distinct(result)
-  claim every entry in result { is_true_to(entry, tracks, records) }
+  claim every entry in result {
+    records.get(entry.track) is some(listed)
+      and entry.id < listed.count()
+      and entry == listed.entry(tracks.by_sensor.value_at(entry.track), entry.track, entry.id)
+  }
+
   claim every j in 0..result.size {
     every i in 0..j { result[i].earliest <= result[j].earliest }
   }
@@ -344,22 +387,47 @@ pub fn print(tracks: Tracks, relays: [Text]) {
   io.with_stdout(add => for entry in order { add(text_for(tracks, relays, records, entry)) })
 }
 
-// No record is printed without a copy, and its delays count from the one that's printed first.
-pub proof fn delays_start_at_first_copy(track: Track, limit: Window?, id: Size) {
-  require track.has_true_resends(limit), id < track.grouping.records.size
-  claim if members_by_record(track.grouping) returns listed {
-    if on_time(track, listed[id]) returns items {
-      items.size > 0 and copy_of(track, items[0]).time == track.grouping.records[id].earliest
+// Every copy is printed in exactly one record. That's its original's, unless it's a late resend,
+// and then it's with just that original's other late resends.
+pub proof fn each_copy_has_one_record(track: Track, item: Item, own: Size) {
+  require belongs(item, track, [item.member])
+  require track.grouping.archives.get(item.member.archive) is some(archive)
+    and archive.records.get(item.member.position) == own
+  claim if Records.new(track) returns records {
+    late = is_late_resend(item, track)
+    (if late { records.late.has(item.member) }) and every id in 0..records.count() {
+      if records.items(track, id) returns items {
+        items.has(item)
+          == if late {
+            records.late.get(id - records.members.size) == item.member
+          } else {
+            id == own
+          }
+      }
+    }
+  }
+}
+
+// No record is printed without a copy, and it's sorted by the one that's printed first, which its
+// delays count from.
+pub proof fn delays_start_at_first_copy(track: Track, limit: Window?, position: Size, id: Size) {
+  require track.has_true_resends(limit)
+  claim if Records.new(track) returns records and id < records.count() {
+    if records.items(track, id) returns items {
+      items.size > 0
+        and if records.entry(track, position, id) returns entry {
+          copy_of(track, items[0]).time == entry.earliest
+        }
     }
   }
 
-  if members_by_record(track.grouping) returns listed {
-    if on_time(track, listed[id]) returns items {
+  if members_by_record(track.grouping) returns listed and id < listed.size {
+    if fastest_first(track, listed[id], false) returns items {
       earliest = track.grouping.records[id].earliest
       prove every index, archive in track.grouping.archives {
-        every position, record in archive.records {
-          if record == id and archive.copies[position].time == earliest {
-            items.has(Item { member: Member { archive: index, position }, resend: none })
+        every place, record in archive.records {
+          if record == id and archive.copies[place].time == earliest {
+            items.has(Item { member: Member { archive: index, position: place }, resend: none })
           }
         }
       }
@@ -370,17 +438,27 @@ pub proof fn delays_start_at_first_copy(track: Track, limit: Window?, id: Size) 
   }
 }
 
-// Resends or not, the copies that are printed together have the record's body, and are within the
-// window of each other.
-pub proof fn no_false_event(track: Track, limit: Window?, id: Size) {
-  require track.has_true_resends(limit), id < track.grouping.records.size
-  claim if members_by_record(track.grouping) returns listed {
-    if on_time(track, listed[id]) returns items {
+// Resends or not, late or not, the copies that are printed together have one body, and are within
+// their sensor's window of each other.
+pub proof fn no_false_event(tracks: Tracks, sensor: Text?, track: Track, id: Size) {
+  require identical(tracks.by_sensor.get(sensor), some(track))
+  claim if Records.new(track) returns records and id < records.count() {
+    if records.items(track, id) returns items {
       every a in items {
-        copy_of(track, a).body == track.grouping.records[id].body and every b in items {
-          copy_of(track, a).time - copy_of(track, b).time <= track.grouping.window
+        every b in items {
+          copy_of(track, a).body == copy_of(track, b).body
+            and copy_of(track, a).time - copy_of(track, b).time <= tracks.settings.window_of(sensor)
         }
       }
+    }
+  }
+
+  prove track.has_true_resends(tracks.settings.resend_limit(sensor))
+  prove every item: Item {
+    if item.member.archive < track.grouping.archives.size
+        and item.member.position < track.grouping.archives[item.member.archive].copies.size
+        and belongs(item, track, [item.member]) {
+      copy_of(track, item).body == original_of(track.grouping, item.member).body
     }
   }
 }
