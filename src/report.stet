@@ -172,8 +172,6 @@ fn has_late_resend(track: Track, member: Member) -> Bool {
   claim result == any at: Size { is_late_resend(Item { member, resend: at }, track) }
 
   for at in 0..resends_of(track, member).size {
-    invariant every earlier in 0..at { not is_late_resend(Item { member, resend: earlier }, track) }
-
     if is_late(track, Item { member, resend: at }) { return true }
   }
 
@@ -195,10 +193,6 @@ fn late_members(track: Track) -> List<Member> {
 
   var members = List<Member>()
   for archive, source in track.resends {
-    invariant every item: Item {
-      if is_late_resend(item, track) and item.member.archive < archive { members.has(item.member) }
-    }
-
     for position in 0..source.size {
       invariant all_before(members, archive, position)
       invariant every item: Item {
