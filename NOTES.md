@@ -71,16 +71,17 @@ None.
   The limit is 4,000,000 divided by the number of records so far, and at least 32.
 - If a body is crowded, each record is compared with the copies that are within a *radius* of the
   closest in time. That's 500,000,000 copies divided by the number of records so far, and at least
-  1,024. If the radius covers the window and no time goes backward, the best matches win as usual,
-  apart from lone alarms. They also do, at any delay, if every record or every copy can be matched
-  and their numbers differ by less than twice the radius. Closeness is then measured in steps that
-  grow with the window and the square of the records: 2 µs for 5 s and a million.
+  1,024. While no time goes backward, the best matches win as usual, apart from lone alarms, in two
+  cases. One is that the radius covers the window. The other, at any delay, is that every record or
+  every copy can be matched, and their numbers differ by less than twice the radius. Closeness is
+  then measured in steps that grow with the window and the square of the records: 2 µs for 5 s and a
+  million.
 - Otherwise each record of a crowded body weighs only the copies that are next in turn, around the
   closest in time, or lined up by the best matches within the radius, by a run of 24 bodies that the
-  archive has just once, or by the best matches of the uncrowded bodies. If eight rounds don't finish
-  that, each record takes the next copy that it can. The ten rules still hold, but many more copies
-  may be left unmatched if a relay's clock runs backward, or if its delay spans more copies than the
-  radius.
+  archive has just once, or by the best matches of the uncrowded bodies. If eight rounds don't
+  finish that, each record takes the next copy that it can. The ten rules still hold, but many more
+  copies may be left unmatched if a relay's clock runs backward, or if its delay spans more copies
+  than the radius.
 - Being rare earns a body no precedence over a crowded one, with one exception. A *lone alarm* is
   two copies that could match, where neither has another copy of its body within twice the window in
   its own archive. It outranks any number of crowded matches, but not those of other bodies. So

@@ -115,7 +115,7 @@ resend, and is never matched. The late resends of one original get a record of t
 **These records aren't events.** To count events, leave out each record whose first copy has
 `"resend":true`. A window that's narrower than your relays' delays plus TIME can cause them. So can
 a heartbeat that repeats within the window, however short the delays are, since a copy may then be
-matched with an earlier beat. Give such a sensor a window that's shorter than its period.
+matched with an earlier beat. Give such a sensor a window that's well short of its period.
 
 A million copies take about as long as without `--resend`, whether or not some are late.
 
