@@ -1,4 +1,5 @@
 import system { FakeStdout }
+import ./grouping { Window }
 import ./samples { copies_of }
 import ./sensors { Field, Settings }
 
