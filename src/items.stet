@@ -4,7 +4,7 @@ import ./grouping { Grouping }
 import ./resends
 import ./tracks { Track }
 
-// Where to find an original in its grouping.
+// Where to find an original: which of its grouping's archives it's in, and its position there.
 pub data Member { archive: Size, position: Size }
 
 // A copy to print: the member itself, or else the one of its resends with this index.
@@ -51,6 +51,7 @@ pub spec fn has_no_repeat(items: [Item]) -> Bool {
   }
 }
 
+// Returns each member, and then its resends.
 pub fn with_resends(track: Track, members: [Member]) -> List<Item> {
   claim every item: Item { result.has(item) == belongs(item, track, members) }
   claim if is_by_archive(members) { has_no_repeat(result) }
@@ -73,6 +74,16 @@ pub fn with_resends(track: Track, members: [Member]) -> List<Item> {
       items.push(Item { member, resend: at })
     }
   }
+
+  items
+}
+
+// Sorts the items by delay, then by archive, and then by line.
+pub fn fastest_first(track: Track, take items: List<Item>) -> List<Item> {
+  items.sort_by(item => {
+    relayed = copy_of(track, item)
+    (relayed.time, item.member.archive, relayed.line)
+  })
 
   items
 }

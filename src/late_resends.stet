@@ -1,6 +1,6 @@
 // The rule on late resends. A resend is late if it's more than the window after the earliest copy
 // in its original's record, so this can't be known until every archive is matched.
-import ./items { Item, Member, all_before, copy_of, resends_of }
+import ./items { Item, Member, all_before, copy_of, resends_of, with_resends }
 import ./resends
 import ./tracks { Track }
 
@@ -14,12 +14,26 @@ pub spec fn is_late_resend(item: Item, track: Track) -> Bool {
     and resent.time - record.earliest > track.grouping.window
 }
 
-pub fn is_late(track: Track, item: Item) -> Bool {
+fn is_late(track: Track, item: Item) -> Bool {
   claim result == is_late_resend(item, track)
 
   if item.resend is none { return false }
   id = track.grouping.archives[item.member.archive].records[item.member.position]
   copy_of(track, item).time > track.grouping.records[id].earliest + track.grouping.window
+}
+
+// Returns the members, and those of their resends that aren't late.
+pub fn on_time_items(track: Track, members: [Member]) -> List<Item> {
+  var items = with_resends(track, members)
+  items.retain(item => not is_late(track, item))
+  items
+}
+
+// Returns the member's late resends.
+pub fn late_items(track: Track, member: Member) -> List<Item> {
+  var items = with_resends(track, [member])
+  items.retain(item => is_late(track, item))
+  items
 }
 
 fn has_late_resend(track: Track, member: Member) -> Bool {

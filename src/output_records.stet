@@ -1,14 +1,18 @@
 // Decides which records the output has, and which copies are in each.
 import ./grouping { Grouping }
 import ./items {
-  Item, Member, all_before, belongs, copy_of, has_no_repeat, is_by_archive, original_of,
-  with_resends,
+  Item, Member, all_before, belongs, copy_of, fastest_first, has_no_repeat, is_by_archive,
+  original_of,
 }
-import ./late_resends { is_late, is_late_resend, late_members }
+import ./late_resends { is_late_resend, late_items, late_members, on_time_items }
 import ./tracks { Track, Tracks }
 
-// Returns the originals in each record, in the order of their archives.
-pub fn members_by_record(grouping: Grouping) -> List<List<Member>> {
+// Each of the grouping's records is printed with its members' resends, apart from the late ones.
+// Those get one more record for each original.
+pub type OutputRecord = grouped(id: Size, members: List<Member>) | late_resends(original: Member)
+
+// Returns the originals in each of the grouping's records, in the order of their archives.
+fn members_by_record(grouping: Grouping) -> List<List<Member>> {
   claim result.size == grouping.records.size
 
   // Every original is listed under its own record, only there, and only once.
@@ -41,15 +45,40 @@ pub fn members_by_record(grouping: Grouping) -> List<List<Member>> {
   records
 }
 
-// Returns the members' late resends, or else the members and their other resends. They're in order
-// of delay, then of archive, and then of line.
-pub fn fastest_first(track: Track, members: [Member], late: Bool) -> List<Item> {
-  // Each of them is listed, only once, and nothing else is.
-  claim every item: Item {
-    result.has(item) == (belongs(item, track, members) and is_late_resend(item, track) == late)
+pub fn records_of(track: Track) -> List<OutputRecord> {
+  var records = List<OutputRecord>()
+  late = late_members(track)
+  records.reserve(track.grouping.records.size + late.size)
+  for id, members in take members_by_record(track.grouping) { records.push(:grouped(id, members)) }
+  for original in late { records.push(:late_resends(original)) }
+  records
+}
+
+pub fn records_by_track(tracks: Tracks) -> List<List<OutputRecord>> {
+  claim result.size == tracks.by_sensor.size
+  claim every track_index, listed in result {
+    listed == records_of(tracks.by_sensor.value_at(track_index))
   }
 
-  claim if is_by_archive(members) { has_no_repeat(result) }
+  tracks.by_sensor.map((_, track) => records_of(track))
+}
+
+// Returns the record's copies, in the order that they're printed.
+pub fn OutputRecord.items(self, track: Track) -> List<Item> {
+  // Each of them is listed, only once, and nothing else is.
+  claim every item: Item {
+    result.has(item) == match self {
+      :grouped(_, members) => belongs(item, track, members) and not is_late_resend(item, track)
+      :late_resends(original) => belongs(item, track, [original]) and is_late_resend(item, track)
+    }
+  }
+
+  claim match self {
+    :grouped(_, members) => if is_by_archive(members) { has_no_repeat(result) }
+    :late_resends(_) => has_no_repeat(result)
+  }
+
+  // They're in order of delay, then of archive, and then of line.
   claim every j in 0..result.size {
     every i in 0..j {
       a = copy_of(track, result[i])
@@ -58,68 +87,47 @@ pub fn fastest_first(track: Track, members: [Member], late: Bool) -> List<Item> 
     }
   }
 
-  var items = with_resends(track, members)
-  items.retain(item => is_late(track, item) == late)
-  items.sort_by(item => {
-    relayed = copy_of(track, item)
-    (relayed.time, item.member.archive, relayed.line)
-  })
-
-  items
-}
-
-// A track's records. The grouping's keep their ids. After those, each original in `late` has one
-// for its late resends.
-pub data Records { members: List<List<Member>>, late: List<Member> }
-
-pub fn Records.new(track: Track) -> Records {
-  Records { members: members_by_record(track.grouping), late: late_members(track) }
-}
-
-pub fn Records.count(self) -> Int { @members.size + @late.size }
-
-// Returns a record's copies, in the order that they're printed.
-pub fn Records.items(self, track: Track, id: Size) -> List<Item> {
-  if id < @members.size { return fastest_first(track, @members[id], late: false) }
-  fastest_first(track, [@late[id - @members.size]], late: true)
-}
-
-pub fn records_by_track(tracks: Tracks) -> List<Records> {
-  claim result.size == tracks.by_sensor.size
-  claim every position, listed in result {
-    listed == Records.new(tracks.by_sensor.value_at(position))
+  match self {
+    :grouped(_, members) => fastest_first(track, on_time_items(track, members))
+    :late_resends(original) => fastest_first(track, late_items(track, original))
   }
-
-  tracks.by_sensor.map((_, track) => Records.new(track))
 }
 
-// Every copy is printed in exactly one record. That's its original's, unless it's a late resend,
-// and then it's with just that original's other late resends.
+// The record is the one for this copy. That's its original's, whose id is `own`, unless it's a late
+// resend, and then it's the one for that original's late resends.
+spec fn OutputRecord.is_for(self, item: Item, track: Track, own: Size) -> Bool {
+  match self {
+    :grouped(id, _) => id == own and not is_late_resend(item, track)
+    :late_resends(original) => original == item.member and is_late_resend(item, track)
+  }
+}
+
+// There's exactly one record for every copy, and it's printed there and nowhere else.
 pub proof fn each_copy_has_one_record(track: Track, item: Item, own: Size) {
   require belongs(item, track, [item.member])
   require track.grouping.archives.get(item.member.archive) is some(archive)
     and archive.records.get(item.member.position) == own
-  claim if Records.new(track) returns records {
-    late = is_late_resend(item, track)
-    (if late { records.late.has(item.member) }) and every id in 0..records.count() {
-      if records.items(track, id) returns items {
-        items.has(item)
-          == if late {
-            records.late.get(id - records.members.size) == item.member
-          } else {
-            id == own
-          }
+  claim if records_of(track) returns records {
+    (any record in records { record.is_for(item, track, own) }) and every j in 0..records.size {
+      every i in 0..j {
+        not (records[i].is_for(item, track, own) and records[j].is_for(item, track, own))
       }
+    }
+  }
+
+  claim if records_of(track) returns records {
+    every record in records {
+      if record.items(track) returns items { items.has(item) == record.is_for(item, track, own) }
     }
   }
 }
 
 // Resends or not, late or not, the copies that are printed together have one body, and are within
 // their sensor's window of each other.
-pub proof fn no_false_event(tracks: Tracks, sensor: Text?, track: Track, id: Size) {
+pub proof fn no_false_event(tracks: Tracks, sensor: Text?, track: Track, record: OutputRecord) {
   require identical(tracks.by_sensor.get(sensor), some(track))
-  claim if Records.new(track) returns records and id < records.count() {
-    if records.items(track, id) returns items {
+  claim if records_of(track) returns records and records.has(record) {
+    if record.items(track) returns items {
       every a in items {
         every b in items {
           copy_of(track, a).body == copy_of(track, b).body

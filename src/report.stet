@@ -3,7 +3,7 @@ import io
 import json { Json }
 import ./items { Item, copy_of }
 import ./ordering { Entry, in_order }
-import ./output_records { Records, records_by_track }
+import ./output_records { OutputRecord, records_by_track }
 import ./tracks { Track, Tracks }
 
 type Kind = event | unmatched
@@ -55,10 +55,10 @@ fn line_for(track: Track, take sensor: Text??, relays: [Text], items: [Item]) ->
   Line { kind, sensor, body: first.body, copies }
 }
 
-fn text_for(tracks: Tracks, relays: [Text], records: [Records], entry: Entry) -> Text {
-  spec own = tracks.by_sensor.value_at(entry.track)
-  spec listed = records[entry.track].items(own, entry.id)
-  spec name = tracks.by_sensor.key_at(entry.track)
+fn text_for(tracks: Tracks, relays: [Text], records: [List<OutputRecord>], entry: Entry) -> Text {
+  spec own = tracks.by_sensor.value_at(entry.track_index)
+  spec listed = records[entry.track_index][entry.record_index].items(own)
+  spec name = tracks.by_sensor.key_at(entry.track_index)
   claim result
     == if tracks.settings.field is none {
       "{json.encode(line_for(own, none, relays, listed))}\n"
@@ -66,15 +66,15 @@ fn text_for(tracks: Tracks, relays: [Text], records: [Records], entry: Entry) ->
       "{json.encode(line_for(own, some(name), relays, listed))}\n"
     }
 
-  track = tracks.by_sensor.value_at(entry.track)
+  track = tracks.by_sensor.value_at(entry.track_index)
   sensor: Text?? = if tracks.settings.field is none {
     none
   } else {
-    some(tracks.by_sensor.key_at(entry.track))
+    some(tracks.by_sensor.key_at(entry.track_index))
   }
 
-  carriers = records[entry.track].items(track, entry.id)
-  "{json.encode(line_for(track, sensor, relays, carriers))}\n"
+  items = records[entry.track_index][entry.record_index].items(track)
+  "{json.encode(line_for(track, sensor, relays, items))}\n"
 }
 
 // Prints a line for each record, earliest first. `relays` has the name of each archive.
