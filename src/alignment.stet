@@ -3,8 +3,9 @@
 // unmatched copy, but only a band of each row is filled in. The chain is only a proposal, so a
 // mistake here can't break a rule.
 import ./archive { RelayTime }
+import ./bounds { uncrossed, window_of }
 import ./grouping { Joining, Match }
-import ./landmarks { Unmatched }
+import ./unmatched { Unmatched }
 
 // A whole table may not fit in memory. So only the row above each block is kept, and the block is
 // filled in again when the chain is traced back through it.
@@ -71,23 +72,19 @@ fn Table.new(joining: Joining, order: [Size]) -> Table {
   headings = List.filled_by(left.ids.size, at => {
     (id, code) = (left.ids[at], left.record_codes[at])
     record = joining.grouping.records[id]
-    (earliest, latest) = (record.latest - window, record.earliest + window)
+    span = window_of(joining, id)
     ranks = Range {
-      start: ranked.partition_point(each => (each.0, each.1) < (code, earliest)),
-      end: ranked.partition_point(each => (each.0, each.1) <= (code, latest)),
+      start: ranked.partition_point(each => (each.0, each.1) < (code, span.earliest)),
+      end: ranked.partition_point(each => (each.0, each.1) <= (code, span.latest)),
     }
 
     in_time = Range {
-      start: by_time.partition_point(time => time < earliest),
-      end: by_time.partition_point(time => time <= latest),
+      start: by_time.partition_point(time => time < span.earliest),
+      end: by_time.partition_point(time => time <= span.latest),
     }
 
-    in_order = Range {
-      start: left.positions.partition_point(position => position < joining.floors[id]),
-      end: left.positions.partition_point(position => position <= joining.ceilings[id]),
-    }
-
-    open = in_order.within(in_time)
+    (start, end) = uncrossed(joining, id, left.positions)
+    open = Range { start, end }.within(in_time)
     closest = by_time.partition_point(time => time < record.earliest).clamp(open.start, open.end)
     Heading { ranks, open, closest, tick: tick_of(record.earliest, nanos_per_tick) }
   })

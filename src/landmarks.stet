@@ -2,6 +2,7 @@
 // landmark is a run of records whose bodies the new archive has in that order, just once, or else a
 // proposed match. This only suggests copies to weigh, so a mistake here can't break a rule.
 import ./grouping { Joining, Match }
+import ./unmatched { Unmatched }
 
 // Even with only two bodies, a run this long seldom comes twice in a million copies by chance. A
 // longer one would more often be broken by a lost copy.
@@ -18,41 +19,15 @@ fn only_starts(codes: [Size]) -> Map<[Size], Size?> {
   starts
 }
 
-// The records and copies that are still to be matched, and a code for the body of each.
-pub data Unmatched {
-  ids: List<Size> = [],
-  record_codes: List<Size> = [],
-  positions: List<Size> = [],
-  copy_codes: List<Size> = [],
-}
-
-pub fn Unmatched.new(joining: Joining, order: [Size]) -> Unmatched {
-  var left = Unmatched {}, codes = Map<Str, Size>()
-  for position, matched in joining.matched_records() {
-    if matched is not none { continue }
-    left.positions.push(position)
-    left.copy_codes.push(codes.get_or_insert(joining.copies[position].body, position))
-  }
-
-  for id in order {
-    if joining.places[id] is not none { continue }
-    code = codes.get(joining.grouping.records[id].body) else continue
-    left.ids.push(id)
-    left.record_codes.push(code)
-  }
-
-  left
-}
-
 // Returns the position of the copy that each record lines up with, by the record's id. At each
 // landmark, `shifts` has how far ahead of the records the copies are. This counts on from the
 // latest landmark, or back from the first.
-fn Unmatched.line_up(self, shifts: [Int?]) -> Map<Size, Size> {
+fn line_up(left: Unmatched, shifts: [Int?]) -> Map<Size, Size> {
   var likely = Map<Size, Size>()
   var shift = shifts.filter_map(each => each).first() else return likely
-  for at, id in @ids {
+  for at, id in left.ids {
     shift = shifts[at] else shift
-    if @positions.get(at + shift) is some(position) { likely[id] = position }
+    if left.positions.get(at + shift) is some(position) { likely[id] = position }
   }
 
   likely
@@ -62,7 +37,7 @@ fn Unmatched.line_up(self, shifts: [Int?]) -> Map<Size, Size> {
 pub fn by_runs(joining: Joining, order: [Size]) -> Map<Size, Size> {
   left = Unmatched.new(joining, order)
   starts = only_starts(left.copy_codes)
-  left.line_up(List.filled_by(left.ids.size, at => {
+  line_up(left, List.filled_by(left.ids.size, at => {
     start = try try starts.get(left.record_codes[at..].first_items(run_length))
     if joining.allows(left.ids[at], left.positions[start]) { some(start - at) } else { none }
   }))
@@ -72,7 +47,7 @@ pub fn by_runs(joining: Joining, order: [Size]) -> Map<Size, Size> {
 pub fn by_proposals(joining: Joining, order: [Size], proposals: [Match]) -> Map<Size, Size> {
   left = Unmatched.new(joining, order)
   proposed = Map.of(proposals, each => (each.id, each.position))
-  left.line_up(List.filled_by(left.ids.size, at => {
+  line_up(left, List.filled_by(left.ids.size, at => {
     position = try proposed.get(left.ids[at])
     left.positions.partition_point(each => each < position) - at
   }))

@@ -2,12 +2,13 @@
 // rules in the grouping module. Its own claims say that it goes on until no match is left to make.
 import ./alignment
 import ./archive { RelayCopy, RelayTime }
+import ./bounds { is_rising, uncrossed, window_of }
 import ./chains { Candidate, Chains }
 import ./grouping { Grouping, Joining, Match }
 import ./landmarks
 import ./lone
 import ./splitting
-import ./time_index { Span, TimeIndex }
+import ./time_index { TimeIndex }
 import ./timeline
 
 // The most copies that a record weighs in one round. Without a limit, a sensor that's stuck on one
@@ -30,12 +31,6 @@ data Repeats {
   by_time: List<Size> = [],  // This order differs only if the relay's clock stepped back.
   crowd: TimeIndex? = none,  // For a crowded body, this has the times in order of position.
   next_in_turn: Int = 0,     // This is how far pairing the copies off in order has got.
-}
-
-spec fn is_rising(positions: [Size], count: Int) -> Bool {
-  (every at in positions { at < count }) and every j in 0..positions.size {
-    every i in 0..j { positions[i] < positions[j] }
-  }
 }
 
 // Both lists have the same positions, each in the order that it's named for, and `crowd` has
@@ -95,29 +90,9 @@ fn unmatched_by_body(joining: Joining, limit: Limit) -> Map<Str, Repeats> {
   bodies
 }
 
-// The times that are within the window of all of the record's copies.
-fn window_of(joining: Joining, id: Size) -> Span {
-  record = joining.grouping.records[id]
-  window = joining.grouping.window
-  Span { earliest: record.latest - window, latest: record.earliest + window }
-}
-
 // Returns the index in `by_position` of the first copy at or after this position.
 fn Repeats.index_of(self, position: Int) -> Size {
   @by_position.partition_point(at => at < position)
-}
-
-// Returns the start and end of the part of `by_position` where the record would cross no match.
-fn Repeats.uncrossed(self, joining: Joining, id: Size) -> (Size, Size) {
-  claim result.0 <= result.1 <= @by_position.size
-  claim if is_rising(@by_position, joining.copies.size) {
-    every i, at in @by_position {
-      if joining.allows(id, at) { result.0 <= i < result.1 }
-    }
-  }
-
-  start = @index_of(joining.floors[id])
-  (start, max(start, @index_of(joining.ceilings[id] + 1)))
 }
 
 // Returns a run of positions that includes every copy that the record could take.
@@ -128,7 +103,7 @@ fn Repeats.shortlist(self, joining: Joining, id: Size) -> [Size] {
     }
   }
 
-  (start, end) = @uncrossed(joining, id)
+  (start, end) = uncrossed(joining, id, @by_position)
   in_order = @by_position[start..end]
 
   span = window_of(joining, id)
@@ -157,7 +132,7 @@ fn Repeats.around(self, joining: Joining, id: Size, position: Int, reach: Int) -
 
   crowd = @crowd else panic("only a crowded body has too many copies to weigh them all")
   span = window_of(joining, id)
-  (start, end) = @uncrossed(joining, id)
+  (start, end) = uncrossed(joining, id, @by_position)
   center = @index_of(position).clamp(start, end)
   var found = List<Size>(), next: Size = center, previous: Size = center
   while found.size < reach and crowd.first_in(span, next, end) is some(index) {
