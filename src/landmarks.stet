@@ -19,10 +19,12 @@ fn only_starts(codes: [Size]) -> Map<[Size], Size?> {
   starts
 }
 
-// Returns the position of the copy that each record lines up with, by the record's id. At each
-// landmark, `shifts` has how far ahead of the records the copies are. This counts on from the
-// latest landmark, or back from the first.
-fn line_up(left: Unmatched, shifts: [Int?]) -> Map<Size, Size> {
+// The position of the copy that each record lines up with, by the record's id.
+pub type LineUp = Map<Size, Size>
+
+// At each landmark, `shifts` has how far ahead of the records the copies are. This counts on from
+// the latest landmark, or back from the first.
+fn line_up(left: Unmatched, shifts: [Int?]) -> LineUp {
   var likely = Map<Size, Size>()
   var shift = shifts.filter_map(each => each).first() else return likely
   for at, id in left.ids {
@@ -34,7 +36,7 @@ fn line_up(left: Unmatched, shifts: [Int?]) -> Map<Size, Size> {
 }
 
 // Lines the unmatched records up by runs of bodies.
-pub fn by_runs(joining: Joining, order: [Size]) -> Map<Size, Size> {
+pub fn by_runs(joining: Joining, order: [Size]) -> LineUp {
   left = Unmatched.new(joining, order)
   starts = only_starts(left.copy_codes)
   line_up(left, List.filled_by(left.ids.size, at => {
@@ -44,7 +46,7 @@ pub fn by_runs(joining: Joining, order: [Size]) -> Map<Size, Size> {
 }
 
 // Lines them up by matches that were proposed and not made.
-pub fn by_proposals(joining: Joining, order: [Size], proposals: [Match]) -> Map<Size, Size> {
+pub fn by_proposals(joining: Joining, order: [Size], proposals: [Match]) -> LineUp {
   left = Unmatched.new(joining, order)
   proposed = Map.of(proposals, each => (each.id, each.position))
   line_up(left, List.filled_by(left.ids.size, at => {

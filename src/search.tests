@@ -66,10 +66,10 @@ test "two archives get the most matches, with the least delay" (drawn: List<Draw
   expect_best_score(grouped(window, deal(drawn, 2)))
 }
 
-fn grouped_within(window: Window, archives: [Text], limit: Limit, radius: Size) -> Grouping {
+fn grouped_within(window: Window, archives: [Text], effort: Effort) -> Grouping {
   var grouping = Grouping.new(window)
   for words in archives {
-    grouping = add_with_limit(grouping, copies_of(words), limit, radius)
+    grouping = add_with_effort(grouping, copies_of(words), effort)
   }
 
   grouping
@@ -78,7 +78,7 @@ fn grouped_within(window: Window, archives: [Text], limit: Limit, radius: Size) 
 // Groups the archives with a small limit, so that even short ones are crowded. The alignment sees
 // none of the window, a little of it, or all.
 fn grouped_in_a_crowd(window: Window, archives: [Text], limit: Limit = 4) -> Grouping {
-  grouped_within(window, archives, limit, each(0, 3, 1024))
+  grouped_within(window, archives, Effort { limit, radius: each(0, 3, 1024) })
 }
 
 // Returns `count` copies of one body, `step` apart.
@@ -86,18 +86,13 @@ fn stuck(count: Size, start: Int, step: Int) -> Text {
   List.filled_by(count, i => "a@{start + i * step} ").join("")
 }
 
-test limit_for {
-  0         => 4_000_000
-  1000      => 4000
-  121_212   => 33
-  125_000   => 32
-  9_000_000 => 32
-}
-
-test radius_for {
-  0         => 500_000_000
-  130_000   => 3846
-  9_000_000 => 1024
+test effort_for {
+  0         => Effort { limit: 4_000_000, radius: 500_000_000 }
+  1000      => Effort { limit: 4000, radius: 500_000 }
+  121_212   => Effort { limit: 33, radius: 4125 }
+  125_000   => Effort { limit: 32, radius: 4000 }
+  130_000   => Effort { limit: 32, radius: 3846 }
+  9_000_000 => Effort { limit: 32, radius: 1024 }
 }
 
 test "crowded archives keep the rules too" (drawn: List<Drawn>, window: Digit) {
@@ -185,7 +180,7 @@ fn Stretch.words(self) -> Text { stuck(200, @start, @step) }
 test "however a stuck sensor's times run, a few rounds finish the search" {
   first = each(Stretch.all).words() + each(Stretch.all).words()
   var joining = Joining.new(grouped(100, [first]), copies_of(each(Stretch.all).words()))
-  expect match_all(edit joining, 4, each(0, 3, 1024)) <= 10
+  expect match_all(edit joining, Effort { limit: 4, radius: each(0, 3, 1024) }) <= 10
 }
 
 test "a relay that's a whole window behind a stuck sensor is matched in full" {
@@ -305,7 +300,10 @@ test "whatever a sensor's states and two relays' outages, crowding costs no matc
   phases: [Phase; 12],
   delays: (Digit, Digit),
 ) {
-  expect_best_score(grouped_within(30, switching(phases, delays), 4, 1024))
+  expect_best_score(grouped_within(30, switching(phases, delays), Effort {
+    limit: 4,
+    radius: 1024,
+  }))
 }
 
 test "nor does it for any two archives whose times go forward, unless there's a lone alarm" (
@@ -314,7 +312,7 @@ test "nor does it for any two archives whose times go forward, unless there's a 
 ) {
   archives = deal(drawn.sorted_by(each => each.time), 2)
   if rulebook.lone_pairs(copies_of(archives[0]), copies_of(archives[1]), window).is_empty() {
-    expect_best_score(grouped_within(window, archives, 4, 1024))
+    expect_best_score(grouped_within(window, archives, Effort { limit: 4, radius: 1024 }))
   }
 }
 
@@ -323,6 +321,8 @@ test "a window that's too wide to align makes no extra records, if the delay is 
   delays: (Digit, Digit),
 ) {
   carried = phases.filter(phase => phase.is_first_up or phase.is_second_up)
-  expect grouped_within(200, switching(phases, delays), 4, 28).records.size
-    <= carried.sum(phase => 2 + 2 * phase.length)
+  expect grouped_within(200, switching(phases, delays), Effort {
+    limit: 4,
+    radius: 28,
+  }).records.size <= carried.sum(phase => 2 + 2 * phase.length)
 }
