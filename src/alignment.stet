@@ -61,7 +61,7 @@ fn Table.new(joining: Joining, order: [Size]) -> Table {
   nanos_per_tick = window * count * count / (1 << 61) + 1  // This lets every score fit in an Int.
   worth = Int((window / nanos_per_tick + 1) * count + 1)
 
-  times = left.positions.map(at => joining.copies[at].time)
+  times = left.positions.map(at => joining.originals[at].time)
   by_time = times.sorted()
   ranked = List.filled_by(times.size, at => (left.copy_codes[at], times[at], at)).sorted()
   var columns = List.filled(times.size, Column {})

@@ -21,7 +21,7 @@ fn score_of(joining: Joining, chain: [Match]) -> (Int, Int) {
   (
     chain.size,
     -chain.sum(each => {
-      Int(joining.copies[each.position].time - joining.grouping.records[each.id].earliest).abs()
+      Int(joining.originals[each.position].time - joining.grouping.records[each.id].earliest).abs()
     }),
   )
 }

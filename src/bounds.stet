@@ -18,7 +18,7 @@ pub spec fn is_rising(positions: [Size], count: Int) -> Bool {
 // Returns the start and end of the part of `positions` where the record would cross no match.
 pub fn uncrossed(joining: Joining, id: Size, positions: [Size]) -> (Size, Size) {
   claim result.0 <= result.1 <= positions.size
-  claim if is_rising(positions, joining.copies.size) {
+  claim if is_rising(positions, joining.originals.size) {
     every i, at in positions {
       if joining.allows(id, at) { result.0 <= i < result.1 }
     }

@@ -1,38 +1,41 @@
-// The matching state, which puts every copy in a record. It takes one archive at a time. Other code
-// only proposes matches, and this module takes those that the rules allow.
+// The matching state, which puts every original in a record. It never sees a resend, and without
+// `--resend` every copy is an original. It takes one archive at a time. Other code only proposes
+// matches, and this module takes those that the rules allow.
 import ./archive { RelayCopy, RelayTime }
 import ./crossing
 
 // The forwarding window, in nanoseconds. It holds any Duration that isn't negative.
 pub type Window = i128 where 0 <= it <= 1_152_921_504_606_846_976_000
 
-// What the copies of one event have in common. A record with only one copy is unmatched.
+// What the originals of one event have in common. A record with only one original is unmatched.
 pub data Record { body: Text, earliest: RelayTime, latest: RelayTime }
 
-// `records` has the id of each copy's record.
-pub data Archive { copies: List<RelayCopy>, records: List<Size> }
+// `records` has the id of each original's record.
+pub data Archive { originals: List<RelayCopy>, records: List<Size> }
 
 spec fn covers(record: Record, member: RelayCopy) -> Bool {
   record.body == member.body and record.earliest <= member.time <= record.latest
 }
 
 spec fn is_covered(archive: Archive, records: [Record]) -> Bool {
-  archive.records.size == archive.copies.size and every at, id in archive.records {
-    id < records.size and covers(records[id], archive.copies[at])
+  archive.records.size == archive.originals.size and every at, id in archive.records {
+    id < records.size and covers(records[id], archive.originals[at])
   }
 }
 
-// One of these copies is in the record with this id, and has this time. `ids` has their records.
-pub spec fn has_copy_at(copies: [RelayCopy], ids: [Size], id: Int, time: Int) -> Bool {
-  any at in 0..min(copies.size, ids.size) { ids[at] == id and copies[at].time == time }
+// One of these originals is in the record with this id, and has this time. `ids` has their records.
+pub spec fn has_original_at(originals: [RelayCopy], ids: [Size], id: Int, time: Int) -> Bool {
+  any at in 0..min(originals.size, ids.size) { ids[at] == id and originals[at].time == time }
 }
 
 pub spec fn was_relayed_at(archives: [Archive], id: Int, time: Int) -> Bool {
-  any archive in archives { has_copy_at(archive.copies, archive.records, id, time) }
+  any archive in archives {
+    has_original_at(archive.originals, archive.records, id, time)
+  }
 }
 
-// Whenever two copies in `a` share records with two copies in `b`, they're in the same order. Of an
-// archive and itself, this says that no record has two of its copies.
+// Whenever two originals in `a` share records with two originals in `b`, they're in the same order.
+// Of an archive and itself, this says that no record has two of its originals.
 pub spec fn agree(a: [Size], b: [Size]) -> Bool {
   every a2 in 0..a.size {
     every a1 in 0..a2 {
@@ -50,9 +53,9 @@ pub type Grouping {
   pub readonly archives: List<Archive> = [],
   pub readonly records: List<Record> = [],
 }
-  // Every copy has a record, which has its body and spans its time.
+  // Every original has a record, which has its body and spans its time.
   claim every archive in @archives { is_covered(archive, @records) }
-  // Every record has a copy at each end of its span, so none is empty.
+  // Every record has an original at each end of its span, so none is empty.
   claim every id, record in @records {
     was_relayed_at(@archives, id, record.earliest) and was_relayed_at(@archives, id, record.latest)
   }
@@ -65,33 +68,33 @@ pub type Grouping {
 
 pub fn Grouping.new(window: Window) -> Grouping { Grouping { window } }
 
-// This grouping has the other's window and archives, and then one with exactly these copies.
-pub spec fn Grouping.extends(self, other: Grouping, copies: [RelayCopy]) -> Bool {
+// This grouping has the other's window and archives, and then one with exactly these originals.
+pub spec fn Grouping.extends(self, other: Grouping, originals: [RelayCopy]) -> Bool {
   @window == other.window
     and @archives.size == other.archives.size + 1
     and @archives[..other.archives.size] == other.archives
-    and @archives[other.archives.size].copies == copies
+    and @archives[other.archives.size].originals == originals
 }
 
-// A proposal that the copy at `position` in the new archive belongs in the record with this id.
+// A proposal that the original at `position` in the new archive belongs in the record with this id.
 pub data Match { id: Size, position: Size }
 
 fn Record.admits(self, candidate: RelayCopy, window: Window) -> Bool {
   @latest - window <= candidate.time <= @earliest + window and @body == candidate.body
 }
 
-// No two records have the same copy.
+// No two records have the same original.
 spec fn are_distinct(places: [Size?]) -> Bool {
   every a, first in places {
     every b, second in places { a == b or first is none or first != second }
   }
 }
 
-// A new archive, partway through being matched with a grouping. The lists after `copies` have an
+// A new archive, partway through being matched with a grouping. The lists after `originals` have an
 // item for each record, as the crossing module describes.
 pub type Joining {
   pub readonly grouping: Grouping,
-  pub readonly copies: List<RelayCopy>,
+  pub readonly originals: List<RelayCopy>,
   pub readonly places: List<Size?>,
   pub readonly floors: List<Int>,
   pub readonly ceilings: List<Int>,
@@ -100,7 +103,7 @@ pub type Joining {
   claim are_distinct(@places)
   claim every id, place in @places {
     if place is some(at) {
-      at < @copies.size and @grouping.records[id].admits(@copies[at], @grouping.window)
+      at < @originals.size and @grouping.records[id].admits(@originals[at], @grouping.window)
     }
   }
   claim every archive in @grouping.archives {
@@ -115,40 +118,43 @@ pub type Joining {
     }
   }
   claim every id, ceiling in @ceilings {
-    ceiling >= @copies.size - 1 or any archive in @grouping.archives {
+    ceiling >= @originals.size - 1 or any archive in @grouping.archives {
       crossing.needs_ceiling(archive.records, @places, id, ceiling)
     }
   }
 
-pub fn Joining.new(take grouping: Grouping, take copies: List<RelayCopy>) -> Joining {
+pub fn Joining.new(take grouping: Grouping, take originals: List<RelayCopy>) -> Joining {
   record_count = grouping.records.size
-  ceilings = List.filled(record_count, copies.size - 1)
+  ceilings = List.filled(record_count, originals.size - 1)
   Joining {
     grouping,
-    copies,
+    originals: originals,
     places: List<Size?>.filled(record_count, none),
     floors: List.filled(record_count, 0),
     ceilings,
   }
 }
 
-// No record has the copy at this position yet.
+// No record has the original at this position yet.
 pub spec fn Joining.is_unmatched(self, position: Int) -> Bool {
   every place in @places { not (place is some(at) and at == position) }
 }
 
-// Returns true if the record has no copy from this archive yet, and the rules let it have this one.
+// Returns true if the record has nothing from this archive yet, and the rules let it have the
+// original at this position.
 pub fn Joining.allows(self, id: Size, position: Size) -> Bool {
   @places[id] is none
     and @floors[id] <= position <= @ceilings[id]
-    and @grouping.records[id].admits(@copies[position], @grouping.window)
+    and @grouping.records[id].admits(@originals[position], @grouping.window)
 }
 
 // Returns the places of the proposed matches that can all be made.
 fn Joining.screen(self, proposals: [Match]) -> List<Size?> {
   claim result.size == @places.size and are_distinct(result)
   claim every id, place in result {
-    if place is some(at) { at < @copies.size and @is_unmatched(at) and @allows(id, at) }
+    if place is some(at) {
+      at < @originals.size and @is_unmatched(at) and @allows(id, at)
+    }
   }
 
   claim every archive in @grouping.archives { crossing.keeps_order(archive.records, result) }
@@ -178,7 +184,7 @@ fn Joining.screen(self, proposals: [Match]) -> List<Size?> {
 
 // Makes the proposed matches that break no rule, and returns false if there are none.
 pub fn Joining.accept(edit self, proposals: [Match]) -> Bool {
-  claim identical(@grouping, old @grouping) and @copies == old @copies
+  claim identical(@grouping, old @grouping) and @originals == old @originals
 
   fresh = @screen(proposals)
   @places = List.filled_by(fresh.size, id => fresh[id] else @places[id])
@@ -193,9 +199,9 @@ pub fn Joining.accept(edit self, proposals: [Match]) -> Bool {
   fresh.any(place => place is not none)
 }
 
-// Returns the id of the record that each of the new archive's copies is matched with, if any.
+// Returns the id of the record that each of the new archive's originals is matched with, if any.
 pub fn Joining.matched_records(self) -> List<Size?> {
-  claim result.size == @copies.size
+  claim result.size == @originals.size
   claim every at, matched in result {
     if matched is some(id) { id < @places.size and @places[id] == some(at) }
   }
@@ -204,7 +210,7 @@ pub fn Joining.matched_records(self) -> List<Size?> {
     if place is some(at) { result[at] == some(id) }
   }
 
-  var matched = List<Size?>.filled(@copies.size, none)
+  var matched = List<Size?>.filled(@originals.size, none)
   for id, place in @places {
     if place is some(at) { matched[at] = id }
   }
@@ -224,7 +230,7 @@ spec fn follows(ids: [Size], places: [Size?]) -> Bool {
 
 // This grouping has every match that the joining made, and none of its records has shrunk.
 pub spec fn Grouping.completes(self, joining: Joining) -> Bool {
-  @extends(joining.grouping, joining.copies)
+  @extends(joining.grouping, joining.originals)
     and (every id, place in joining.places {
       if place is some(at) {
         @archives[joining.grouping.archives.size].records.get(at) == some(id)
@@ -238,18 +244,18 @@ pub spec fn Grouping.completes(self, joining: Joining) -> Bool {
     }
 }
 
-// Adds the archive to the grouping. Each copy that wasn't matched gets a record of its own.
+// Adds the archive to the grouping. Each original that wasn't matched gets a record of its own.
 pub fn Joining.finish(take self) -> Grouping {
   claim result.completes(old self)
 
   matched = @matched_records()
-  Joining { grouping, copies, places, .. } = take self
+  Joining { grouping, originals: originals, places, .. } = take self
   window = grouping.window
   var records = take grouping.records, archives = take grouping.archives, ids = List<Size>()
   spec before = records
-  for at, member in copies {
+  for at, member in originals {
     invariant ids.size == at and records.size >= before.size and follows(ids, places)
-    invariant every i, id in ids { id < records.size and covers(records[id], copies[i]) }
+    invariant every i, id in ids { id < records.size and covers(records[id], originals[i]) }
     invariant every id, place in places {
       if place is some(position) and position < at { ids[position] == id }
     }
@@ -262,11 +268,13 @@ pub fn Joining.finish(take self) -> Grouping {
     }
 
     invariant every id, record in records {
-      was_relayed_at(archives, id, record.earliest) or has_copy_at(copies, ids, id, record.earliest)
+      was_relayed_at(archives, id, record.earliest)
+        or has_original_at(originals, ids, id, record.earliest)
     }
 
     invariant every id, record in records {
-      was_relayed_at(archives, id, record.latest) or has_copy_at(copies, ids, id, record.latest)
+      was_relayed_at(archives, id, record.latest)
+        or has_original_at(originals, ids, id, record.latest)
     }
 
     if matched[at] is some(id) {
@@ -282,17 +290,18 @@ pub fn Joining.finish(take self) -> Grouping {
   // The ids follow the places, and the places keep each earlier archive's order.
   prove every earlier in archives { agree(earlier.records, ids) and agree(ids, earlier.records) }
 
-  archives.push(Archive { copies, records: ids })
+  archives.push(Archive { originals: originals, records: ids })
   Grouping { window, archives, records }
 }
 
-// Whatever was proposed, two copies in one record have equal bodies and times within the window,
+// Whatever was proposed, two originals in one record have equal bodies and times within the window,
 // and come from different archives.
 pub proof fn no_false_match(grouping: Grouping, a: Size, i: Size, b: Size, j: Size) {
-  require a < grouping.archives.size, i < grouping.archives[a].copies.size
-  require b < grouping.archives.size, j < grouping.archives[b].copies.size
+  require a < grouping.archives.size, i < grouping.archives[a].originals.size
+  require b < grouping.archives.size, j < grouping.archives[b].originals.size
   require grouping.archives[a].records[i] == grouping.archives[b].records[j]
-  claim grouping.archives[a].copies[i].body == grouping.archives[b].copies[j].body
-  claim grouping.archives[a].copies[i].time - grouping.archives[b].copies[j].time <= grouping.window
+  claim grouping.archives[a].originals[i].body == grouping.archives[b].originals[j].body
+  claim grouping.archives[a].originals[i].time - grouping.archives[b].originals[j].time
+    <= grouping.window
   claim a != b or i == j
 }

@@ -24,7 +24,7 @@ pub spec fn all_before(members: [Member], archive: Int, position: Int) -> Bool {
 }
 
 pub fn original_of(grouping: Grouping, member: Member) -> read RelayCopy {
-  grouping.archives[member.archive].copies[member.position]
+  grouping.archives[member.archive].originals[member.position]
 }
 
 pub fn resends_of(track: Track, member: Member) -> [RelayCopy] {

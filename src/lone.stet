@@ -26,7 +26,7 @@ fn lone_among(arrivals: [Arrival], window: Window) -> List<Size> {
 pub fn partners(joining: Joining) -> Map<Size, Size> {
   window = joining.grouping.window
   records = joining.grouping.records.map(each => Arrival { body: each.body, time: each.earliest })
-  copies = joining.copies.map(each => Arrival { body: each.body, time: each.time })
+  copies = joining.originals.map(each => Arrival { body: each.body, time: each.time })
   by_body = lone_among(copies, window).group_by(at => copies[at].body)
 
   var found = Map<Size, Size>()

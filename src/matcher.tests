@@ -93,7 +93,7 @@ test "an archive waits for those before it" {
     expect matcher.tracks.archive_count == matched
   }
 
-  expect matcher.tracks.by_sensor[none].grouping.archives.map(each => each.copies[0].time)
+  expect matcher.tracks.by_sensor[none].grouping.archives.map(each => each.originals[0].time)
     == [0, 1, 2]
 }
 

@@ -94,7 +94,7 @@ pub proof fn delays_start_at_first_copy(track: Track, limit: Window?, record: Ou
       earliest = track.grouping.records[id].earliest
       prove every index, archive in track.grouping.archives {
         every position, own in archive.records {
-          if own == id and archive.copies[position].time == earliest {
+          if own == id and archive.originals[position].time == earliest {
             items.has(Item { member: Member { archive: index, position }, resend: none })
           }
         }

@@ -140,7 +140,7 @@ pub proof fn no_false_event(tracks: Tracks, sensor: Text?, track: Track, record:
   prove track.has_true_resends(tracks.settings.resend_limit(sensor))
   prove every item: Item {
     if item.member.archive < track.grouping.archives.size
-        and item.member.position < track.grouping.archives[item.member.archive].copies.size
+        and item.member.position < track.grouping.archives[item.member.archive].originals.size
         and belongs(item, track, [item.member]) {
       copy_of(track, item).body == original_of(track.grouping, item.member).body
     }

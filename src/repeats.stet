@@ -33,7 +33,7 @@ pub spec fn Repeats.is_sorted(self, copies: [RelayCopy]) -> Bool {
 
 // Each unmatched copy before `end` is listed under its body.
 spec fn lists_unmatched(bodies: Map<Str, Repeats>, joining: Joining, end: Int) -> Bool {
-  every position, each in joining.copies {
+  every position, each in joining.originals {
     if position < end and joining.is_unmatched(position) {
       bodies.get(each.body) is some(repeats) and repeats.by_position.has(position)
     }
@@ -41,14 +41,14 @@ spec fn lists_unmatched(bodies: Map<Str, Repeats>, joining: Joining, end: Int) -
 }
 
 pub spec fn is_complete(bodies: Map<Str, Repeats>, joining: Joining) -> Bool {
-  lists_unmatched(bodies, joining, joining.copies.size)
-    and every _, repeats in bodies { repeats.is_sorted(joining.copies) }
+  lists_unmatched(bodies, joining, joining.originals.size)
+    and every _, repeats in bodies { repeats.is_sorted(joining.originals) }
 }
 
 // Returns true if some record could have more of these copies in its window than it can weigh.
 fn Repeats.is_crowded(self, joining: Joining, limit: Limit) -> Bool {
   for last in limit..@by_time.size {
-    span = joining.copies[@by_time[last]].time - joining.copies[@by_time[last - limit]].time
+    span = joining.originals[@by_time[last]].time - joining.originals[@by_time[last - limit]].time
     if span <= 2 * joining.grouping.window { return true }
   }
 
@@ -58,12 +58,12 @@ fn Repeats.is_crowded(self, joining: Joining, limit: Limit) -> Bool {
 // Works out the other fields from `by_position`.
 fn Repeats.sort(edit self, joining: Joining, limit: Limit) {
   claim @by_position == old @by_position
-  claim if is_rising(@by_position, joining.copies.size) { @is_sorted(joining.copies) }
+  claim if is_rising(@by_position, joining.originals.size) { @is_sorted(joining.originals) }
 
-  @by_time = @by_position.sorted_by(at => joining.copies[at].time)
+  @by_time = @by_position.sorted_by(at => joining.originals[at].time)
   @crowd = none
   if @is_crowded(joining, limit) {
-    @crowd = TimeIndex.new(@by_position.map(at => joining.copies[at].time))
+    @crowd = TimeIndex.new(@by_position.map(at => joining.originals[at].time))
   }
 }
 
@@ -76,7 +76,7 @@ pub fn unmatched_by_body(joining: Joining, limit: Limit) -> Map<Str, Repeats> {
     invariant every _, repeats in bodies { is_rising(repeats.by_position, position) }
 
     if matched is not none { continue }
-    bodies.get_or_insert(joining.copies[position].body, Repeats {}).by_position.push(position)
+    bodies.get_or_insert(joining.originals[position].body, Repeats {}).by_position.push(position)
   }
 
   for _, edit repeats in bodies { repeats.sort(joining, limit) }
@@ -85,7 +85,7 @@ pub fn unmatched_by_body(joining: Joining, limit: Limit) -> Map<Str, Repeats> {
 
 // Returns a run of positions that includes every copy that the record could take.
 fn Repeats.shortlist(self, joining: Joining, id: Size) -> [Size] {
-  claim if @is_sorted(joining.copies) {
+  claim if @is_sorted(joining.originals) {
     every at in @by_position {
       if joining.allows(id, at) { result.has(at) }
     }
@@ -95,8 +95,8 @@ fn Repeats.shortlist(self, joining: Joining, id: Size) -> [Size] {
   in_order = @by_position[start..end]
 
   span = window_of(joining, id)
-  recent = @by_time[@by_time.partition_point(at => joining.copies[at].time < span.earliest)..]
-  in_time = recent[..recent.partition_point(at => joining.copies[at].time <= span.latest)]
+  recent = @by_time[@by_time.partition_point(at => joining.originals[at].time < span.earliest)..]
+  in_time = recent[..recent.partition_point(at => joining.originals[at].time <= span.latest)]
 
   if in_order.size < in_time.size { in_order } else { in_time }
 }
@@ -109,7 +109,7 @@ fn Repeats.index_of(self, position: Int) -> Size {
 // Returns the first `reach` positions that the record could take from `position` on, and then the
 // last ones before it, up to twice that many in all.
 pub fn Repeats.around(self, joining: Joining, id: Size, position: Int, reach: Int) -> List<Size> {
-  claim if reach > 0 and result.is_empty() and @is_sorted(joining.copies) {
+  claim if reach > 0 and result.is_empty() and @is_sorted(joining.originals) {
     every at in @by_position { not joining.allows(id, at) }
   }
 
@@ -149,7 +149,7 @@ pub fn Repeats.choices(
   limit: Limit,
 ) -> List<Size> {
   claim @by_position == old @by_position and @by_time == old @by_time and @crowd == old @crowd
-  claim if result.is_empty() and @is_sorted(joining.copies) {
+  claim if result.is_empty() and @is_sorted(joining.originals) {
     every at in @by_position { not joining.allows(id, at) }
   }
 
@@ -167,7 +167,7 @@ pub fn Repeats.choices(
 
   // The copies that are next in turn suit a burst that a relay held up, and those around the
   // closest in time suit a steady stream. The likely ones suit a slow relay that missed some.
-  closest = @closest_to(joining.copies, joining.grouping.records[id].earliest)
+  closest = @closest_to(joining.originals, joining.grouping.records[id].earliest)
   choices.append(@around(joining, id, closest, reach))
   for position in likely { choices.append(@around(joining, id, position, reach)) }
   choices

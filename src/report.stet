@@ -28,7 +28,7 @@ fn line_for(track: Track, take sensor: Text??, relays: [Text], items: [Item]) ->
     relayed = if item.resend is some(turn) {
       track.resends[archive][position][turn]
     } else {
-      track.grouping.archives[archive].copies[position]
+      track.grouping.archives[archive].originals[position]
     }
 
     carrier.relay == relays[track.indexes[archive]]

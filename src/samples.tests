@@ -20,7 +20,7 @@ pub fn copies_of(words: Str) -> List<RelayCopy> {
 pub fn sightings(grouping: Grouping) -> List<List<Sighting>> {
   var records = List.filled(grouping.records.size, List<Sighting>())
   for index, archive in grouping.archives {
-    for at, each in archive.copies {
+    for at, each in archive.originals {
       sighting = Sighting { archive: index, line: each.line, time: each.time, body: each.body }
       records[archive.records[at]].push(sighting)
     }

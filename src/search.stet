@@ -1,5 +1,6 @@
 // Finds the matches for a new archive. It only proposes them, so a mistake here can't break the
 // rules in the grouping module. Its own claims say that it goes on until no match is left to make.
+// Resends never get this far, so here and in the modules that it uses, every copy is an original.
 //
 // `match_all` follows this plan. A body is crowded if a record could have more of its copies to
 // weigh than the limit, and otherwise it's rare.
@@ -47,24 +48,24 @@ fn effort_for(record_count: Size) -> Effort {
 // round then matches only those. After this many rounds, such bodies are swept instead.
 const patient_rounds = 8
 
-// Returns the grouping with one more archive, whose copies are matched wherever they can be.
-pub fn add_archive(take grouping: Grouping, take copies: List<RelayCopy>) -> Grouping {
-  claim result.extends(old grouping, old copies)
+// Returns the grouping with one more archive, whose originals are matched wherever they can be.
+pub fn add_archive(take grouping: Grouping, take originals: List<RelayCopy>) -> Grouping {
+  claim result.extends(old grouping, old originals)
   claim if splitting.has_no_split(old grouping) { splitting.has_no_split(result) }
 
   effort = effort_for(grouping.records.size)
-  add_with_effort(grouping, copies, effort)
+  add_with_effort(grouping, originals, effort)
 }
 
 fn add_with_effort(
   take grouping: Grouping,
-  take copies: List<RelayCopy>,
+  take originals: List<RelayCopy>,
   effort: Effort,
 ) -> Grouping {
-  claim result.extends(old grouping, old copies)
+  claim result.extends(old grouping, old originals)
   claim if splitting.has_no_split(old grouping) { splitting.has_no_split(result) }
 
-  var joining = Joining.new(grouping, copies)
+  var joining = Joining.new(grouping, originals)
   _ = match_all(edit joining, effort)
 
   spec exhausted = joining
@@ -78,7 +79,8 @@ fn add_with_effort(
 
 // Makes matches until none is left to make, by the plan above. Returns the number of rounds.
 fn match_all(edit joining: Joining, effort: Effort) -> Int {
-  claim identical(joining.grouping, old joining.grouping) and joining.copies == old joining.copies
+  claim identical(joining.grouping, old joining.grouping)
+    and joining.originals == old joining.originals
   claim splitting.is_exhausted(joining)
 
   order = timeline.by_sequence(joining.grouping)
@@ -112,11 +114,12 @@ fn settle_alarms(
   line_ups: [LineUp],
   effort: Effort,
 ) {
-  claim identical(joining.grouping, old joining.grouping) and joining.copies == old joining.copies
+  claim identical(joining.grouping, old joining.grouping)
+    and joining.originals == old joining.originals
 
   if not alarms.any((id, position) => joining.allows(id, position)) { return }
   best = propose_in_crowd(joining, order, line_ups, effort)
-  _ = joining.accept(best.filter(each => not crowded.has(joining.copies[each.position].body)))
+  _ = joining.accept(best.filter(each => not crowded.has(joining.originals[each.position].body)))
   _ = joining.accept(propose_alarms(joining, order, alarms))
 }
 
@@ -124,7 +127,8 @@ fn settle_alarms(
 // ranks records that no archive does. Returns the number of rounds, counting the steps before it as
 // one. Each visits the whole grouping.
 fn match_rest(edit joining: Joining, order: [Size], line_ups: [LineUp], limit: Limit) -> Int {
-  claim identical(joining.grouping, old joining.grouping) and joining.copies == old joining.copies
+  claim identical(joining.grouping, old joining.grouping)
+    and joining.originals == old joining.originals
   claim splitting.is_exhausted(joining)
 
   var rounds = 1
@@ -159,7 +163,7 @@ fn propose_rare(
 
 // Returns the best chain of the lone alarms that can still be matched.
 fn propose_alarms(joining: Joining, order: [Size], alarms: Map<Size, Size>) -> List<Match> {
-  var chains = Chains.new(joining.copies.size)
+  var chains = Chains.new(joining.originals.size)
   for id in order {
     position = alarms.get(id) else continue
     if joining.allows(id, position) { chains.extend(id, [candidate(joining, id, position)]) }
@@ -196,7 +200,7 @@ fn propose(
     and every id in 0..joining.places.size { order.has(id) }
   claim if is_thorough and result is none { splitting.is_exhausted(joining) }
 
-  var chains = Chains.new(joining.copies.size), has_choice = false
+  var chains = Chains.new(joining.originals.size), has_choice = false
   for done, id in order {
     invariant if is_thorough { is_complete(bodies, joining) }
     invariant if is_thorough and not has_choice {
@@ -216,7 +220,7 @@ fn propose(
 }
 
 fn candidate(joining: Joining, id: Size, position: Size) -> Candidate {
-  gap = joining.copies[position].time - joining.grouping.records[id].earliest
+  gap = joining.originals[position].time - joining.grouping.records[id].earliest
   Candidate { position, gap: gap.abs() }
 }
 

@@ -56,8 +56,8 @@ fn expect_best_score(grouping: Grouping) {
   pairs = sightings(grouping).filter(each => each.size == 2)
   total_delay = pairs.sum(pair => Int(pair[0].time - pair[1].time).abs())
   expect (pairs.size, -total_delay) == rulebook.best_score(
-    grouping.archives[0].copies,
-    grouping.archives[1].copies,
+    grouping.archives[0].originals,
+    grouping.archives[1].originals,
     Int(grouping.window),
   )
 }

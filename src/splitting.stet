@@ -39,7 +39,7 @@ pub spec fn has_no_split(grouping: Grouping) -> Bool {
 
 // The record couldn't take any copy that's still unmatched.
 pub spec fn can_take_none(joining: Joining, id: Size) -> Bool {
-  id >= joining.places.size or every position in 0..joining.copies.size {
+  id >= joining.places.size or every position in 0..joining.originals.size {
     not (joining.is_unmatched(position) and joining.allows(id, position))
   }
 }
@@ -93,7 +93,7 @@ proof fn stay_apart(joining: Joining, after: Grouping, a: Int, b: Int) {
 // A copy that got a record of its own couldn't have joined an older one.
 proof fn refused_for_cause(joining: Joining, after: Grouping, a: Size, position: Size) {
   require is_exhausted(joining), after.completes(joining), a < joining.grouping.records.size
-  require position < joining.copies.size
+  require position < joining.originals.size
 
   spec ids = after.archives[joining.grouping.archives.size].records
 

@@ -26,13 +26,13 @@ pub spec fn Track.held(self, index: Int) -> [RelayCopy] {
   at = @indexes.find_where(each => each == index) else return []
   archive = @grouping.archives.get(at) else return []
   listed = @resends.get(at) else return []
-  resends.interleaved(archive.copies, listed)
+  resends.interleaved(archive.originals, listed)
 }
 
 // Each copy that's held as a resend has its original's body, and is within the limit after it.
 pub spec fn Track.has_true_resends(self, limit: Window?) -> Bool {
   every at, archive in @grouping.archives {
-    @resends.get(at) is some(listed) and resends.are_resends(archive.copies, listed, limit)
+    @resends.get(at) is some(listed) and resends.are_resends(archive.originals, listed, limit)
   }
 }
 
@@ -63,7 +63,7 @@ pub type Tracks {
   // No resend is ever matched, whether or not it's late.
   claim every sensor, track in @by_sensor {
     every archive in track.grouping.archives {
-      resends.are_originals(archive.copies, @settings.resend_limit(sensor))
+      resends.are_originals(archive.originals, @settings.resend_limit(sensor))
     }
   }
   claim every _, track in @by_sensor {
@@ -252,7 +252,7 @@ fn Track.add_lines(self, edit lines: [List<Int>]) {
         }
     }
 
-    lines[@indexes[at]].append(resends.lines(archive.copies, @resends[at]))
+    lines[@indexes[at]].append(resends.lines(archive.originals, @resends[at]))
   }
 }
 
@@ -300,7 +300,7 @@ pub fn Tracks.nameless(self) -> List<Nameless> {
   if @settings.field is none { return [] }
   track = @by_sensor.get(none) else return []
   List.filled_by(track.indexes.size, at => {
-    copies = track.grouping.archives[at].copies
+    copies = track.grouping.archives[at].originals
     count = copies.size + track.resends[at].sum(listed => listed.size)
     Nameless { index: track.indexes[at], first_line: copies[0].line, count }
   })

@@ -14,7 +14,7 @@ pub fn Unmatched.new(joining: Joining, order: [Size]) -> Unmatched {
   for position, matched in joining.matched_records() {
     if matched is not none { continue }
     left.positions.push(position)
-    left.copy_codes.push(codes.get_or_insert(joining.copies[position].body, position))
+    left.copy_codes.push(codes.get_or_insert(joining.originals[position].body, position))
   }
 
   for id in order {
