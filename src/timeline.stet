@@ -2,7 +2,7 @@
 import ./grouping { Grouping, Record }
 
 // `ids` has each record once, by earliest relay time and then by id.
-pub spec fn is_timeline(ids: [Size], records: [Record]) -> Bool {
+spec fn is_timeline(ids: [Size], records: [Record]) -> Bool {
   ids.size == records.size
     and (every id in ids { id < records.size })
     and (every id in 0..records.size {
@@ -16,7 +16,7 @@ pub spec fn is_timeline(ids: [Size], records: [Record]) -> Bool {
 }
 
 // Returns every record's id, by earliest relay time. Ties keep the order of the ids.
-pub fn by_time(grouping: Grouping) -> List<Size> {
+fn by_time(grouping: Grouping) -> List<Size> {
   claim is_timeline(result, grouping.records)
 
   var ids = List<Size>.filled_by(grouping.records.size, id => id)
