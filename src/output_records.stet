@@ -46,6 +46,27 @@ fn members_by_record(grouping: Grouping) -> List<List<Member>> {
 }
 
 pub fn records_of(track: Track) -> List<OutputRecord> {
+  // There's one for each of the grouping's records, one for each original that has a late resend,
+  // and no other.
+  claim every id in 0..track.grouping.records.size {
+    result.get(id) is some(:grouped(own, _)) and own == id
+  }
+
+  claim every item: Item {
+    if is_late_resend(item, track) { result.has(:late_resends(item.member)) }
+  }
+
+  claim every record in result {
+    match record {
+      :grouped(id, members) => members_by_record(track.grouping).get(id) == some(members)
+      :late_resends(original) => late_members(track).has(original)
+    }
+  }
+
+  claim every j in 0..result.size {
+    every i in 0..j { result[i] != result[j] }
+  }
+
   var records = List<OutputRecord>()
   late = late_members(track)
   records.reserve(track.grouping.records.size + late.size)

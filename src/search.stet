@@ -127,6 +127,7 @@ fn settle_alarms(
 // ranks records that no archive does. Returns the number of rounds, counting the steps before it as
 // one. Each visits the whole grouping.
 fn match_rest(edit joining: Joining, order: [Size], line_ups: [LineUp], limit: Limit) -> Int {
+  proved require every id in 0..joining.places.size { order.has(id) }
   claim identical(joining.grouping, old joining.grouping)
     and joining.originals == old joining.originals
   claim splitting.is_exhausted(joining)
