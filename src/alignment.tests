@@ -1,13 +1,9 @@
 import random
 import ./archive { RelayCopy }
-import ./grouping { Grouping, Window }
+import ./grouping { Window }
 import ./rulebook
-import ./samples { Digit, Drawn, copies_of, deal }
+import ./samples { Digit, Drawn, copies_of, deal, joining_of, relayed }
 import ./timeline
-
-fn joining_of(window: Window, first: List<RelayCopy>, second: List<RelayCopy>) -> Joining {
-  Joining.new(Joining.new(Grouping.new(window), first).finish(), second)
-}
 
 fn found_for(joining: Joining, radius: Size) -> Alignment {
   find(joining, timeline.by_sequence(joining.grouping), radius)
@@ -26,6 +22,16 @@ fn score_of(joining: Joining, chain: [Match]) -> (Int, Int) {
   )
 }
 
+// Returns a relay's copies from a sensor that switches between two bodies.
+fn switching(
+  count: Size,
+  period: Int,
+  delay: Int,
+  is_carried: fn(Size) -> Bool,
+) -> List<RelayCopy> {
+  copies_of(relayed(List.filled_by(count, event => event / period % 2), delay, is_carried))
+}
+
 test "any chain is lawful, and one that's called the best is" (
   drawn: List<Drawn>,
   window: Digit,
@@ -38,17 +44,6 @@ test "any chain is lawful, and one that's called the best is" (
   if found.is_best {
     expect score == rulebook.best_score(archives[0], archives[1], window)
   }
-}
-
-// Returns a relay's copies of events that are one unit of time apart, and switch between two
-// bodies.
-fn switching(count: Size, period: Int, delay: Int, is_carried: fn(Int) -> Bool) -> List<RelayCopy> {
-  var words = ""
-  for event in 0..count {
-    if is_carried(event) { words.add("{event / period % 2}@{event + delay} ") }
-  }
-
-  copies_of(words)
 }
 
 test "the best chain is traced back through every block, and across a long outage" {

@@ -1,4 +1,4 @@
-import ./samples { copies_of }
+import ./samples { copies_of, grouping_of }
 
 // Adds an archive with a window of 5, and offers it the rounds of (record, position) proposals.
 fn Grouping.offer(edit self, words: Str, rounds: [List<(Size, Size)>]) -> List<Size> {
@@ -11,7 +11,7 @@ fn Grouping.offer(edit self, words: Str, rounds: [List<(Size, Size)>]) -> List<S
   @archives[@archives.size - 1].records
 }
 
-fn starting_with(words: Str) -> Grouping { Joining.new(Grouping.new(5), copies_of(words)).finish() }
+fn starting_with(words: Str) -> Grouping { grouping_of(5, copies_of(words)) }
 
 test "a matched copy shares a record, and any other gets its own" {
   var grouping = starting_with("a@10 b@11")

@@ -1,13 +1,15 @@
-import ./grouping { Grouping }
-import ./samples { copies_of }
+import ./archive { RelayCopy }
+import ./samples { copies_of, joining_of }
 import ./timeline
 
-// Each letter is the body of a copy. All of an archive's copies have one time, and the window is 5.
-fn likely_for(first: Str, second: Str, second_time: Int = 0) -> Map<Size, Size> {
-  archive = first.char_list().map(body => "{body}@0").join(" ")
-  grouping = Joining.new(Grouping.new(5), copies_of(archive)).finish()
-  copies = copies_of(second.char_list().map(body => "{body}@{second_time}").join(" "))
-  by_runs(Joining.new(grouping, copies), timeline.by_sequence(grouping))
+// Each letter is the body of a copy, and they all have this time.
+fn lettered(letters: Str, time: Int) -> List<RelayCopy> {
+  copies_of(letters.char_list().map(body => "{body}@{time}").join(" "))
+}
+
+fn likely_for(first: Str, second: Str, second_time: Int = 0) -> LineUp {
+  joining = joining_of(5, lettered(first, 0), lettered(second, second_time))
+  by_runs(joining, timeline.by_sequence(joining.grouping))
 }
 
 const landmark = "abaabbabbbaaababaaaabbbb"
@@ -31,9 +33,9 @@ test "a run that's too short, comes twice or is outside the window is no landmar
 }
 
 test "proposed matches line up the records around them" {
-  grouping = Joining.new(Grouping.new(5), copies_of("a@0 x@0 a@0 a@0 y@0 a@0")).finish()
-  joining = Joining.new(grouping, copies_of("a@0 a@0 x@0 a@0 y@0 a@0"))
-  order = timeline.by_sequence(grouping)
+  first = copies_of("a@0 x@0 a@0 a@0 y@0 a@0")
+  joining = joining_of(5, first, copies_of("a@0 a@0 x@0 a@0 y@0 a@0"))
+  order = timeline.by_sequence(joining.grouping)
   expect by_proposals(joining, order, [Match { id: 1, position: 2 }, Match { id: 4, position: 4 }])
     == Map.of_pairs([(0, 1), (1, 2), (2, 3), (3, 4), (4, 4), (5, 5)])
   expect by_proposals(joining, order, []).is_empty()

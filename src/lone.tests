@@ -1,10 +1,8 @@
-import ./grouping { Grouping }
 import ./rulebook
-import ./samples { Digit, Drawn, copies_of, deal }
+import ./samples { Digit, Drawn, copies_of, deal, joining_of }
 
 fn partners_in(window: Window, first: Str, second: Str) -> Map<Size, Size> {
-  grouping = Joining.new(Grouping.new(window), copies_of(first)).finish()
-  partners(Joining.new(grouping, copies_of(second)))
+  partners(joining_of(window, copies_of(first), copies_of(second)))
 }
 
 test "another copy in either archive has to be more than twice the window away" {

@@ -1,6 +1,6 @@
 // Helpers that the tests of several modules share.
 import ./archive { RelayCopy }
-import ./grouping { Grouping }
+import ./grouping { Grouping, Joining, Window }
 import ./rulebook { Sighting }
 import ./tracks { Track }
 
@@ -14,6 +14,31 @@ pub fn copies_of(words: Str) -> List<RelayCopy> {
   }
 
   copies
+}
+
+// Returns a relay's archive, in the form that `copies_of` reads, of events that have these bodies
+// and were sent one unit of time apart.
+pub fn relayed(bodies: [Int], delay: Int, is_carried: fn(Size) -> Bool) -> Text {
+  var words = ""
+  for event, body in bodies {
+    if is_carried(event) { words.add("{body}@{event + delay} ") }
+  }
+
+  words
+}
+
+// Returns the grouping of just one archive.
+pub fn grouping_of(window: Window, take originals: List<RelayCopy>) -> Grouping {
+  Joining.new(Grouping.new(window), originals).finish()
+}
+
+// Returns the second archive, about to be matched with the first.
+pub fn joining_of(
+  window: Window,
+  take first: List<RelayCopy>,
+  take second: List<RelayCopy>,
+) -> Joining {
+  Joining.new(grouping_of(window, first), second)
 }
 
 // Returns the copies in each record.

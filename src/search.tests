@@ -1,7 +1,7 @@
 import random
 import ./grouping { Window }
 import ./rulebook
-import ./samples { Digit, Drawn, copies_of, deal, sightings }
+import ./samples { Digit, Drawn, copies_of, deal, joining_of, relayed, sightings }
 
 fn grouped(window: Window, archives: [Text]) -> Grouping {
   var grouping = Grouping.new(window)
@@ -179,7 +179,7 @@ fn Stretch.words(self) -> Text { stuck(200, @start, @step) }
 
 test "however a stuck sensor's times run, a few rounds finish the search" {
   first = each(Stretch.all).words() + each(Stretch.all).words()
-  var joining = Joining.new(grouped(100, [first]), copies_of(each(Stretch.all).words()))
+  var joining = joining_of(100, copies_of(first), copies_of(each(Stretch.all).words()))
   expect match_all(edit joining, Effort { limit: 4, radius: each(0, 3, 1024) }) <= 10
 }
 
@@ -187,20 +187,10 @@ test "a relay that's a whole window behind a stuck sensor is matched in full" {
   expect grouped_in_a_crowd(20, [stuck(100, 0, 1), stuck(100, 20, 1)]).records.size == 100
 }
 
-// Returns the bodies of a stream of events, which are sent one unit of time apart.
+// Returns the bodies of a stream of events.
 fn stream(seed: u64, count: Size, body_count: Int) -> List<Int> {
   var rng = random.new(seed)
   List.filled_by(count, _ => rng.below(body_count))
-}
-
-// Returns the archive of a relay that carried these events.
-fn relayed(bodies: [Int], delay: Int, is_carried: fn(Size) -> Bool) -> Text {
-  var words = ""
-  for event, body in bodies {
-    if is_carried(event) { words.add("{body}@{event + delay} ") }
-  }
-
-  words
 }
 
 test "relays that carry every event in order give one record for each, however crowded" (
@@ -283,24 +273,20 @@ test "rare bodies show where to look, when lost copies leave no run of bodies wh
 data Phase { state: samples.Body, length: Digit, is_first_up: Bool, is_second_up: Bool }
 
 // Returns the two archives. The relays are at most 27 units of time apart.
-fn switching(phases: [Phase], delays: (Digit, Digit)) -> List<Text> {
-  var first = "", second = "", event = 0
-  for phase in phases {
-    for _ in 0..2 + 2 * phase.length {
-      if phase.is_first_up { first.add("{phase.state.name}@{event + 3 * delays.0} ") }
-      if phase.is_second_up { second.add("{phase.state.name}@{event + 3 * delays.1} ") }
-      event += 1
-    }
-  }
-
-  [first, second]
+fn relayed_in_phases(phases: [Phase], delays: (Digit, Digit)) -> List<Text> {
+  phase_of = phases.flat_map(phase => List.filled(2 + 2 * phase.length, phase))
+  bodies = phase_of.map(phase => Int(phase.state))
+  [
+    relayed(bodies, 3 * delays.0, event => phase_of[event].is_first_up),
+    relayed(bodies, 3 * delays.1, event => phase_of[event].is_second_up),
+  ]
 }
 
 test "whatever a sensor's states and two relays' outages, crowding costs no match and no closeness" (
   phases: [Phase; 12],
   delays: (Digit, Digit),
 ) {
-  expect_best_score(grouped_within(30, switching(phases, delays), Effort {
+  expect_best_score(grouped_within(30, relayed_in_phases(phases, delays), Effort {
     limit: 4,
     radius: 1024,
   }))
@@ -321,7 +307,7 @@ test "a window that's too wide to align makes no extra records, if the delay is 
   delays: (Digit, Digit),
 ) {
   carried = phases.filter(phase => phase.is_first_up or phase.is_second_up)
-  expect grouped_within(200, switching(phases, delays), Effort {
+  expect grouped_within(200, relayed_in_phases(phases, delays), Effort {
     limit: 4,
     radius: 28,
   }).records.size <= carried.sum(phase => 2 + 2 * phase.length)
