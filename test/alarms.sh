@@ -2,15 +2,14 @@
 # Runs the built program, $PROGRAM, on drawn streams of heartbeats and alarms. It has to print one
 # record for each event, to within 1%.
 set -eu
+. "$(dirname "$0")/helpers.sh"
 
 # draw SEED RELAYS LAG_MS ALARMS writes the archives relay1 and so on, and prints the number of
 # events in them. There are 60,000 events, 10 ms apart. ALARMS percent are alarms, and the rest have
 # three bodies. Each relay loses 2%, and is LAG_MS behind the one before it.
 draw() {
   rm -f relay*
-  awk -v seed="$1" -v relays="$2" -v lag="$3" -v alarms="$4" '
-    # Each awk has its own rand(), and this is the same in all of them.
-    function below(n) { seed = seed * 16807 % 2147483647; return seed % n }
+  awk -v seed="$1" -v relays="$2" -v lag="$3" -v alarms="$4" "$awk_helpers"'
     BEGIN {
       for (event = 0; event < 60000; event++) {
         body = below(100) < alarms ? "alarm" : "heartbeat " below(3)
@@ -19,8 +18,7 @@ draw() {
           if (below(100) < 2) continue
           is_carried = 1
           ms = 10000 + event * 10 + (relay - 1) * lag
-          printf "2027-01-07T08:%02d:%02d.%03dZ %s\n",
-            int(ms / 60000), int(ms / 1000) % 60, ms % 1000, body > ("relay" relay)
+          print stamp(ms), body > ("relay" relay)
         }
         events += is_carried
       }

@@ -1,16 +1,15 @@
 #!/bin/sh
 # Runs the built program, $PROGRAM, on large archives whose true events are known.
 set -eu
+. "$(dirname "$0")/helpers.sh"
 
 # archive COUNT DELAY_MS LOSS BODIES prints an archive of events that were sent 1 ms apart. Their
 # bodies repeat after BODIES events. Unless LOSS is 0, the relay loses one event in every LOSS.
 archive() {
-  awk -v count="$1" -v delay="$2" -v loss="$3" -v bodies="$4" 'BEGIN {
+  awk -v count="$1" -v delay="$2" -v loss="$3" -v bodies="$4" "$awk_helpers"'BEGIN {
     for (event = 0; event < count; event++) {
       if (loss > 0 && event % loss == 1) continue
-      ms = event + delay
-      printf "2027-01-07T08:%02d:%02d.%03dZ reading %d\n",
-        int(ms / 60000), int(ms / 1000) % 60, ms % 1000, event % bodies
+      print stamp(event + delay), "reading", event % bodies
     }
   }'
 }

@@ -2,19 +2,18 @@
 # Runs the built program, $PROGRAM, on a pump that reports often and switches between states, while
 # its two relays have outages.
 set -eu
+. "$(dirname "$0")/helpers.sh"
 
 # pump STEP_MS SHORTEST LONGEST LAG_MS NORTH_OUT SOUTH_OUT writes the archives north and south, and
 # prints the number of events in them. Of 130,000 events, each state lasts from SHORTEST to LONGEST.
 # An outage such as 10-20 misses the events from 10 up to 20, and commas separate several.
 pump() {
-  awk -v step="$1" -v shortest="$2" -v longest="$3" -v lag="$4" -v north="$5" -v south="$6" '
-    # Each awk has its own rand(), and this is the same in all of them.
-    function below(n) { seed = seed * 16807 % 2147483647; return seed % n }
+  awk -v step="$1" -v shortest="$2" -v longest="$3" -v lag="$4" -v north="$5" -v south="$6" \
+    "$awk_helpers"'
     function put(relay, outages, ms,    ends, count, at) {
       count = split(outages, ends, /[-,]/)
       for (at = 1; at < count; at += 2) if (ends[at] <= event && event < ends[at + 1]) return 0
-      printf "2027-01-07T08:%02d:%02d.%03dZ pump %s\n",
-        int(ms / 60000), int(ms / 1000) % 60, ms % 1000, (states % 2 ? "off" : "on") > relay
+      print stamp(ms), "pump", (states % 2 ? "off" : "on") > relay
       return 1
     }
     BEGIN {
@@ -27,8 +26,8 @@ pump() {
     }'
 }
 
-# expect_counts 'RECORDS UNMATCHED DELAYED' ARGUMENT... The last count is of delays of 250 ms.
-expect_counts() {
+# expect_matches 'RECORDS UNMATCHED DELAYED' ARGUMENT... The last count is of delays of 250 ms.
+expect_matches() {
   expected=$1
   shift
   timeout 50 "$PROGRAM" "$@" north south > out
@@ -38,17 +37,17 @@ expect_counts() {
 
 pump 10 100 100 250 '' 0-150 > /dev/null
 for options in '--window 5s' '--window 2s' '--window 60s' '--window 5s --sensor 1'; do
-  expect_counts '130000 150 129850' $options
+  expect_matches '130000 150 129850' $options
 done
 
 pump 10 90 110 250 '' 0-150 > /dev/null
-expect_counts '130000 150 129850' --window 5s
+expect_matches '130000 150 129850' --window 5s
 
 # In these, the copies of one state beside the outage have other matches that are closer in time.
 pump 10 100 100 250 0-150 '' > /dev/null
-expect_counts '130000 150 129800' --window 5s
+expect_matches '130000 150 129800' --window 5s
 pump 10 100 100 250 '' 1000-1150 > /dev/null
-expect_counts '130000 150 129750' --window 5s
+expect_matches '130000 150 129750' --window 5s
 
 # The true events keep every rule, so there's never a need for more records than events.
 while read -r shape; do

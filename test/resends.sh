@@ -1,14 +1,10 @@
 #!/bin/sh
 # Runs the built program, $PROGRAM, with --resend on a million copies at a time.
 set -eu
+. "$(dirname "$0")/helpers.sh"
 
-stamps='function put(ms, body) {
-  printf "2027-01-07T%02d:%02d:%02d.%03dZ %s\n",
-    int(ms / 3600000), int(ms / 60000) % 60, int(ms / 1000) % 60, ms % 1000, body
-}'
-
-# expect_counts 'RECORDS COPIES RESENDS' ARGUMENT...
-expect_counts() {
+# expect_resends 'RECORDS COPIES RESENDS' ARGUMENT...
+expect_resends() {
   expected=$1
   shift
   timeout 50 "$PROGRAM" "$@" > out
@@ -18,43 +14,50 @@ expect_counts() {
 
 # Four relays, 30 ms apart, each have another 2% of their copies resent after 50 ms.
 for relay in 0 1 2 3; do
-  awk -v relay=$relay "$stamps"'BEGIN {
+  awk -v relay=$relay "$awk_helpers"'BEGIN {
     for (event = 0; event < 250000; event++) {
       body = "id=" event % 200 " level=" event
-      put(event * 100 + relay * 30, body)
-      if (event % 50 == relay) put(event * 100 + relay * 30 + 50, body)
+      print stamp(event * 100 + relay * 30), body
+      if (event % 50 == relay) print stamp(event * 100 + relay * 30 + 50), body
     }
   }' > "relay$relay"
 done
-expect_counts '250000 1020000 20000' --window 5s --resend 500ms relay*
-expect_counts '250000 1020000 20000' --window 5s --resend 500ms --sensor id= relay*
+expect_resends '250000 1020000 20000' --window 5s --resend 500ms relay*
+expect_resends '250000 1020000 20000' --window 5s --resend 500ms --sensor id= relay*
 
 # In a narrow window, the resends of the two slower relays are late, and have records of their own.
-expect_counts '260000 1020000 20000' --window 100ms --resend 50ms relay*
+expect_resends '260000 1020000 20000' --window 100ms --resend 50ms relay*
 
 # One original has all the other copies.
 yes '2027-01-07T08:00:00Z stuck' | head -n 1000000 > stuck
-expect_counts '1 1000000 999999' --window 5s --resend 0s stuck
+expect_resends '1 1000000 999999' --window 5s --resend 0s stuck
 
 # A late resend is within the window of the other relay's next original, and so on 200,000 times.
 for relay in 0 1; do
-  awk -v relay=$relay "$stamps"'BEGIN {
-    if (relay == 0) put(0, "a")
-    for (pair = 2 - relay; pair <= 200000; pair += 2) { put(11 * pair - 2, "a"); put(11 * pair, "a") }
+  awk -v relay=$relay "$awk_helpers"'BEGIN {
+    if (relay == 0) print stamp(0), "a"
+    for (pair = 2 - relay; pair <= 200000; pair += 2) {
+      print stamp(11 * pair - 2), "a"
+      print stamp(11 * pair), "a"
+    }
   }' > "chain$relay"
 done
-expect_counts '200001 400001 200000' --window 10ms --resend 2ms chain*
+expect_resends '200001 400001 200000' --window 10ms --resend 2ms chain*
 
 # The same goes for bodies that differ. If the first resend, which is late, were matched, that would
 # make the second one late, and so on.
-awk "$stamps"'BEGIN {
+awk "$awk_helpers"'BEGIN {
   for (k = 1; k <= 160000; k++) {
-    put(30 * k, "a" k); put(30 * k + 5, "x" k); put(30 * k + 20, "a" k)
+    print stamp(30 * k), "a" k
+    print stamp(30 * k + 5), "x" k
+    print stamp(30 * k + 20), "a" k
   }
 }' > north
-awk "$stamps"'BEGIN {
+awk "$awk_helpers"'BEGIN {
   for (k = 1; k <= 160000; k++) {
-    put(30 * k + 10, "a" k); put(30 * k + 11, "a" k); put(30 * k - 25, "x" (k - 1))
+    print stamp(30 * k + 10), "a" k
+    print stamp(30 * k + 11), "a" k
+    print stamp(30 * k - 25), "x" (k - 1)
   }
 }' > south
-expect_counts '640001 960000 160000' --window 10ms --resend 2ms north south
+expect_resends '640001 960000 160000' --window 10ms --resend 2ms north south

@@ -2,19 +2,16 @@
 # Runs the built program, $PROGRAM, on a million copies from sensors that each have their own path to
 # each relay. It has to print one record for each event, with a copy from every relay.
 set -eu
+. "$(dirname "$0")/helpers.sh"
 
 # archive RELAY SENSORS EVENTS prints an archive in which each sensor reports every 10 s. The paths
 # differ by up to 200 ms, so each relay has the sensors in another order.
 archive() {
-  awk -v seed="$1" -v sensors="$2" -v events="$3" 'BEGIN {
-    for (sensor = 0; sensor < sensors; sensor++) {
-      seed = seed * 16807 % 2147483647
-      lag[sensor] = seed % 200
-    }
+  awk -v seed="$1" -v sensors="$2" -v events="$3" "$awk_helpers"'BEGIN {
+    for (sensor = 0; sensor < sensors; sensor++) lag[sensor] = below(200)
     for (event = 0; event < events; event++) {
       ms = int(event * 10000 / sensors) + lag[event % sensors]
-      printf "2027-01-07T%02d:%02d:%02d.%03dZ id=%d level=%d\n", int(ms / 3600000),
-        int(ms / 60000) % 60, int(ms / 1000) % 60, ms % 1000, event % sensors, event
+      printf "%s id=%d level=%d\n", stamp(ms), event % sensors, event
     }
   }' | LC_ALL=C sort
 }

@@ -2,18 +2,15 @@
 # Runs the built program, $PROGRAM, on a stuck sensor whose times take many shapes. Each run takes a
 # few seconds, and would take minutes if its time grew with the square of its copies.
 set -eu
+. "$(dirname "$0")/helpers.sh"
 
 count=250000
 
 # copies COUNT BODY TIME prints that many copies. TIME is in milliseconds, and may use the copy's
 # index i and the count n.
 copies() {
-  awk -v n="$1" -v body="$2" "BEGIN {
-    for (i = 0; i < n; i++) {
-      ms = int($3)
-      printf \"2027-01-07T08:%02d:%02d.%03dZ %s\\n\",
-        int(ms / 60000), int(ms / 1000) % 60, ms % 1000, body
-    }
+  awk -v n="$1" -v body="$2" "$awk_helpers BEGIN {
+    for (i = 0; i < n; i++) print stamp(int($3)), body
   }"
 }
 
