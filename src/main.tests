@@ -1,25 +1,13 @@
 // These tests run the real main on a simulated machine.
 import json { Json }
 import server/scenarios { CommandResult, run_command, start_command, write_file }
+import ./end_to_end/expected { cut_off, no_archive, no_sensor }
+import ./end_to_end/harness {
+  Edge, PrintedRecord, checked_record, delays_of, lines_of, north, records_in, south, stamp_at,
+  with_tool, write_archives,
+}
 import ./rulebook { Sighting }
 import ./samples { Digit, Drawn, Gap, Resent, copies_of, deal, deal_resent, in_archive_format }
-
-const north = """
-  2027-01-07T08:00:00Z gauge-7 level=3.1
-  2027-01-07T08:00:02Z gate-2 open
-  """
-
-const south = "2027-01-07T09:00:00.25+01:00 gauge-7 level=3.1\n"
-
-fn with_tool(scene: fn()) {
-  files: List<(Str, [u8])> = [
-    ("north", north),
-    ("south", south),
-    ("empty", ""),
-    ("bad", "\nnoon a\n"),
-  ]
-  scenarios.run(main, autostart: false, files: files, scene)
-}
 
 test "it lists each event, and each copy that's unmatched" with scenarios {
   stdout = `{"kind":"event","body":"gauge-7 level=3.1","copies":[`
@@ -31,19 +19,10 @@ test "it lists each event, and each copy that's unmatched" with scenarios {
     + "\n"
   with_tool(() => {
     expect run_command("--window 250ms north south empty")
-      == CommandResult { stdout, stderr: warning("north:2") }
+      == CommandResult { stdout, stderr: cut_off("north:2") }
     expect not run_command("-w 249999us north south").stdout.contains(`"event"`)
     expect run_command("-w 0s empty") == CommandResult {}
   })
-}
-
-// `edge` is the last time that's within the window of 08:00:00, and `beyond` is a nanosecond later.
-table Edge | window: Str | edge: Str         | beyond: Str          | delay_ms: F64 {
-  zero     | "0s"        | "08:00:00"        | "08:00:00.000000001" | 0.0
-  least    | "1us"       | "08:00:00.000001" | "08:00:00.000001001" | 0.001
-  usual    | "250ms"     | "08:00:00.25"     | "08:00:00.250000001" | 250.0
-  fraction | "1.000001s" | "08:00:01.000001" | "08:00:01.000001001" | 1000.001
-  long     | "1h30m"     | "09:30:00"        | "09:30:00.000000001" | 5_400_000.0
 }
 
 test "the window ends at its last nanosecond, whichever relay is first" with scenarios {
@@ -72,13 +51,8 @@ test "any body is printed as it was written" (text: Text) with scenarios {
   body = "{text.replace("\n", "\r")}."
   with_tool(() => {
     write_file("a", "2027-01-07T08:00:00Z {body}\n")
-    expect run_command("-w 0s a").stdout.lines().map(line => json.decode<PrintedRecord>(line).body)
-      == [body]
+    expect records_in(run_command("-w 0s a").stdout).map(record => record.body) == [body]
   })
-}
-
-fn warning(place: Str) -> Text {
-  "relay-dedup: {place}: the last line has no ending, and may be cut off\n"
 }
 
 test "an archive that may be cut off gets a warning, and keeps its last copy" with scenarios {
@@ -102,7 +76,7 @@ test "an archive that may be cut off gets a warning, and keeps its last copy" wi
       "2027-01-07T08:00:00.2Z gauge-7 level=3.1\n2027-01-07T08:00:01.2Z gauge-7 level=3",
     )
     expect run_command("--window 5s north.log south.log")
-      == CommandResult { stdout, stderr: warning("south.log:2") }
+      == CommandResult { stdout, stderr: cut_off("south.log:2") }
   })
 }
 
@@ -115,7 +89,7 @@ test "a CR is no ending, and the warnings go by name" with scenarios {
     write_file("north.log", "\r\n\r\n2027-01-07T08:00:00.5Z gate-2 open\r")
     write_file("south.log", "2027-01-07T08:00:00Z gate-2 open")
     expect run_command("--window 5s south.log north.log")
-      == CommandResult { stdout, stderr: warning("north.log:3") + warning("south.log:1") }
+      == CommandResult { stdout, stderr: cut_off("north.log:3") + cut_off("south.log:1") }
   })
 }
 
@@ -165,9 +139,9 @@ test "wherever an archive is cut, the run says so or has only whole copies" with
     last_line = cut.count(byte => byte == '\n') + 1
     is_in_copy = result.stdout.contains(`"line":` + "{last_line},")
     explained = ended.stderr.replace("\n", "{likely_cause}\n")
-    expect result.stderr == if is_in_copy { warning("a:{last_line}") } else { explained }
+    expect result.stderr == if is_in_copy { cut_off("a:{last_line}") } else { explained }
     if result.stderr == "" {
-      bodies = result.stdout.lines().map(line => json.decode<PrintedRecord>(line).body)
+      bodies = records_in(result.stdout).map(record => record.body)
       expect bodies.all(body => body == "a=1.5" or body == "a=3.14° ")
     }
   })
@@ -180,7 +154,7 @@ test "whichever reader is faster and whatever fails, the warnings are the same" 
     arguments = each("-w 1s a north south z", "-w 1s z south north a")
     result = simulate(() => run_command(arguments))
     if result.exit_code == 0 {
-      expect result.stderr == warning("a:2") + warning("north:2") + warning("z:2")
+      expect result.stderr == cut_off("a:2") + cut_off("north:2") + cut_off("z:2")
     }
 
     if result.exit_code is 1 | 2 { expect not result.stderr.contains("cut off") }
@@ -293,23 +267,9 @@ test "whatever fails, a run that succeeds has printed everything" with scenarios
   })
 }
 
-data PrintedCopy { relay: Text, line: Int, time: Text, delay_ms: F64, resend: Bool? }
-data PrintedRecord is Json { kind: Text, body: Text, copies: List<PrintedCopy> }
-
-fn delays_of(arguments: Str) -> List<List<F64>> {
-  run_command(arguments).stdout
-    .lines()
-    .map(line => json.decode<PrintedRecord>(line).copies.map(each => each.delay_ms))
-}
-
 // Of 21 * `scale` events, three are alarms and the rest are heartbeats.
 fn heartbeat_body(event: Int, scale: Int) -> Str {
   if [5 * scale, 10 * scale, 15 * scale].has(event) { "alarm" } else { "ok" }
-}
-
-fn stamp_at(ms: Int) -> Text {
-  minute = "{(8 + ms / 3_600_000).zero_pad(2)}:{(ms / 60_000 % 60).zero_pad(2)}"
-  "2027-01-07T{minute}:{(ms / 1000 % 60).zero_pad(2)}.{(ms % 1000).zero_pad(3)}Z"
 }
 
 test "alarms that a relay lost don't split the heartbeats, crowded or not" with scenarios {
@@ -337,48 +297,22 @@ test "alarms that a relay lost don't split the heartbeats, crowded or not" with 
     result = run_command("--window 5s north south")
     expect result.exit_code == 0 and result.stderr == ""
 
-    records = result.stdout.lines().map(line => json.decode<PrintedRecord>(line))
+    records = records_in(result.stdout)
     expect records.size == events.size
     expect records.map(record => (record.body, record.copies.map(each => each.time)))
       == events.sorted_by(((_, stamps)) => (stamps[0][..], -stamps.size))
   })
 }
 
-// Checks that a printed record is true to the archives, which are named by their indexes.
-fn checked_record(line: Str, archives: [Text]) -> List<Sighting> {
-  record = json.decode<PrintedRecord>(line)
-  relays = Set.of(record.copies.map(each => copy each.relay))
-  expect record.kind == if relays.size == 1 { "unmatched" } else { "event" }
-
-  var sightings = List<Sighting>()
-  for printed in record.copies {
-    archive = printed.relay.to_int() else panic("a relay's name is its index")
-    original = copies_of(archives[archive])[printed.line - 1]
-    sightings.push(Sighting {
-      archive,
-      line: printed.line,
-      time: original.time,
-      body: original.body,
-    })
-
-    expect in_archive_format(archives[archive]).lines()[printed.line - 1]
-      == "{printed.time} {record.body}"
-    expect printed.delay_ms == F64(Int(original.time - sightings[0].time) * 1000)
-    expect printed.delay_ms >= 0
-  }
-
-  sightings
-}
-
 test "what's printed keeps every rule" (drawn: List<Drawn>, window: Digit) with scenarios {
   archives = deal(drawn, 4)
   with_tool(() => {
-    for index, words in archives { write_file("{index}", in_archive_format(words)) }
+    write_archives(archives)
     result = run_command("-w {window}s 0 1 2 3")
     expect result.exit_code == 0 and result.stderr == ""
     expect run_command("-w {window}s 2 0 3 1") == result
 
-    records = result.stdout.lines().map(line => checked_record(line, archives))
+    records = records_in(result.stdout).map(record => checked_record(record, archives))
     printed = records.flat_map(record => record.map(each => (each.archive, each.line)))
     expect printed.size == drawn.size and Set.of(printed).size == drawn.size
     expect records.all(record => rulebook.is_one_event(record, window))
@@ -387,14 +321,6 @@ test "what's printed keeps every rule" (drawn: List<Drawn>, window: Digit) with 
     expect rulebook.is_in_order(records)
   })
 }
-
-fn no_sensor(place: Str, count: Int) -> Text {
-  "relay-dedup: {place}: the body names no sensor ({count} in this archive)\n"
-}
-
-fn no_archive(name: Str) -> Text { "relay-dedup: no archive has the sensor {name}\n" }
-
-fn lines_of(lines: [Text]) -> Text { lines.map(line => "{line}\n").join("") }
 
 test "matches of different sensors may cross, but not those of one" with scenarios {
   stdout = lines_of([
@@ -648,7 +574,7 @@ fn expect_sensors_apart(sent: [Sent], window: Digit, own: Digit, more: Str) {
     expect result.exit_code == 0 and result.stderr == warnings_for(sent)
     expect run_command("{more} 2 --window-for a={own}s 0 --sensor s= 1 -w {window}s") == result
 
-    records = result.stdout.lines().map(line => json.decode<PrintedRecord>(line).copies)
+    records = records_in(result.stdout).map(record => record.copies)
     expect records.sum(copies => copies.size) == sent.size
     expect records
       .map(copies => (copy copies[0].time, copies.map(one => (copy one.relay, one.line)).sorted()))
@@ -675,8 +601,8 @@ test "nor does it with --resend" (sent: List<Sent>, window: Digit, own: Digit, r
 
 test "whichever reader is faster, the warnings come by kind and then by name" with scenarios {
   names = ["é", "z", "null", "B", "a b", "3.1"].map(name => "--window-for '{name}=1s'").join(" ")
-  stderr = warning("a:2")
-    + warning("north:2")
+  stderr = cut_off("a:2")
+    + cut_off("north:2")
     + no_sensor("a:1", 2)
     + no_sensor("north:2", 1)
     + ["B", "a b", "null", "z", "é"].map(name => no_archive(name)).join("")
@@ -881,7 +807,7 @@ test "a resend that's last in an archive may be cut off too" with scenarios {
   with_tool(() => {
     write_file("a", "2027-01-07T08:00:00Z x\n2027-01-07T08:00:01Z x")
     expect delays_of("-w 5s --resend 0s --resend 1s a") == [[0.0, 1000.0]]
-    expect run_command("-w 5s --resend 1s a").stderr == warning("a:2")
+    expect run_command("-w 5s --resend 1s a").stderr == cut_off("a:2")
   })
 }
 
@@ -1020,10 +946,10 @@ type Marked = List<(Sighting, Bool)>
 fn marked_records(arguments: Str, archives: [Text]) -> List<Marked> {
   result = run_command(arguments)
   expect result.exit_code == 0 and result.stderr == ""
-  result.stdout.lines().map(line => {
-    copies = json.decode<PrintedRecord>(line).copies
+  records_in(result.stdout).map(record => {
+    copies = record.copies
     expect copies.all(one => one.resend != false)
-    sightings = checked_record(line, archives)
+    sightings = checked_record(record, archives)
     List.filled_by(copies.size, at => (sightings[at], copies[at].resend == true))
   })
 }
@@ -1081,7 +1007,7 @@ test "late or not, resends are listed by the rule, and change no match" (
   wide = window * each(1, 3)
   with_tool(() => {
     expected = by_the_rule(archives, wide, resend)
-    for index, words in archives { write_file("{index}", in_archive_format(words)) }
+    write_archives(archives)
     expect marked_records("-w {wide}s --resend {resend}s 0 1 2", archives) == expected
   })
 }
@@ -1093,7 +1019,7 @@ test "what's printed with --resend keeps every rule, even if some are late" (
 ) with scenarios {
   archives = deal_resent(drawn, 3)
   with_tool(() => {
-    for index, words in archives { write_file("{index}", in_archive_format(words)) }
+    write_archives(archives)
     records = marked_records("-w {window}s --resend {resend}s 0 1 2", archives)
     expect marked_records("-w {window}s --resend {resend}s 2 0 1", archives) == records
 
