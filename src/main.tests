@@ -1,7 +1,9 @@
 // These tests run the real main on a simulated machine.
 import json { Json }
 import server/scenarios { CommandResult, run_command, start_command, write_file }
-import ./end_to_end/expected { cut_off, no_archive, no_sensor }
+import ./end_to_end/expected {
+  cut_off, event, event_from, no_archive, no_sensor, original, resent, unmatched, unmatched_from,
+}
 import ./end_to_end/harness {
   Edge, PrintedRecord, checked_record, delays_of, lines_of, north, records_in, south, stamp_at,
   with_tool, write_archives,
@@ -10,13 +12,13 @@ import ./rulebook { Sighting }
 import ./samples { Digit, Drawn, Gap, Resent, copies_of, deal, deal_resent, in_archive_format }
 
 test "it lists each event, and each copy that's unmatched" with scenarios {
-  stdout = `{"kind":"event","body":"gauge-7 level=3.1","copies":[`
-    + `{"relay":"north","line":1,"time":"2027-01-07T08:00:00Z","delay_ms":0},`
-    + `{"relay":"south","line":1,"time":"2027-01-07T09:00:00.25+01:00","delay_ms":250}]}`
-    + "\n"
-    + `{"kind":"unmatched","body":"gate-2 open","copies":[`
-    + `{"relay":"north","line":2,"time":"2027-01-07T08:00:02Z","delay_ms":0}]}`
-    + "\n"
+  stdout = lines_of([
+    event("gauge-7 level=3.1", [
+      original("north", 1, "2027-01-07T08:00:00Z", 0),
+      original("south", 1, "2027-01-07T09:00:00.25+01:00", 250),
+    ]),
+    unmatched("gate-2 open", [original("north", 2, "2027-01-07T08:00:02Z", 0)]),
+  ])
   with_tool(() => {
     expect run_command("--window 250ms north south empty")
       == CommandResult { stdout, stderr: cut_off("north:2") }
@@ -56,16 +58,14 @@ test "any body is printed as it was written" (text: Text) with scenarios {
 }
 
 test "an archive that may be cut off gets a warning, and keeps its last copy" with scenarios {
-  stdout = `{"kind":"event","body":"gauge-7 level=3.1","copies":[`
-    + `{"relay":"north.log","line":1,"time":"2027-01-07T08:00:00Z","delay_ms":0},`
-    + `{"relay":"south.log","line":1,"time":"2027-01-07T08:00:00.2Z","delay_ms":200}]}`
-    + "\n"
-    + `{"kind":"unmatched","body":"gauge-7 level=3.14","copies":[`
-    + `{"relay":"north.log","line":2,"time":"2027-01-07T08:00:01Z","delay_ms":0}]}`
-    + "\n"
-    + `{"kind":"unmatched","body":"gauge-7 level=3","copies":[`
-    + `{"relay":"south.log","line":2,"time":"2027-01-07T08:00:01.2Z","delay_ms":0}]}`
-    + "\n"
+  stdout = lines_of([
+    event("gauge-7 level=3.1", [
+      original("north.log", 1, "2027-01-07T08:00:00Z", 0),
+      original("south.log", 1, "2027-01-07T08:00:00.2Z", 200),
+    ]),
+    unmatched("gauge-7 level=3.14", [original("north.log", 2, "2027-01-07T08:00:01Z", 0)]),
+    unmatched("gauge-7 level=3", [original("south.log", 2, "2027-01-07T08:00:01.2Z", 0)]),
+  ])
   with_tool(() => {
     write_file(
       "north.log",
@@ -81,10 +81,12 @@ test "an archive that may be cut off gets a warning, and keeps its last copy" wi
 }
 
 test "a CR is no ending, and the warnings go by name" with scenarios {
-  stdout = `{"kind":"event","body":"gate-2 open","copies":[`
-    + `{"relay":"south.log","line":1,"time":"2027-01-07T08:00:00Z","delay_ms":0},`
-    + `{"relay":"north.log","line":3,"time":"2027-01-07T08:00:00.5Z","delay_ms":500}]}`
-    + "\n"
+  stdout = lines_of([
+    event("gate-2 open", [
+      original("south.log", 1, "2027-01-07T08:00:00Z", 0),
+      original("north.log", 3, "2027-01-07T08:00:00.5Z", 500),
+    ]),
+  ])
   with_tool(() => {
     write_file("north.log", "\r\n\r\n2027-01-07T08:00:00.5Z gate-2 open\r")
     write_file("south.log", "2027-01-07T08:00:00Z gate-2 open")
@@ -94,9 +96,8 @@ test "a CR is no ending, and the warnings go by name" with scenarios {
 }
 
 test "a blank last line gets no warning" with scenarios {
-  stdout = `{"kind":"unmatched","body":"gate-2 open","copies":[`
-    + `{"relay":"north.log","line":1,"time":"2027-01-07T08:00:00Z","delay_ms":0}]}`
-    + "\n"
+  stdout =
+    lines_of([unmatched("gate-2 open", [original("north.log", 1, "2027-01-07T08:00:00Z", 0)])])
   with_tool(() => {
     write_file("north.log", "2027-01-07T08:00:00Z gate-2 open\n  ")
     expect run_command("--window 5s empty north.log") == CommandResult { stdout }
@@ -324,16 +325,20 @@ test "what's printed keeps every rule" (drawn: List<Drawn>, window: Digit) with 
 
 test "matches of different sensors may cross, but not those of one" with scenarios {
   stdout = lines_of([
-    `{"kind":"unmatched","sensor":"gauge-7","body":"gauge-7 level=3.1","copies":[`
-      + `{"relay":"north.log","line":1,"time":"2027-01-07T08:00:00Z","delay_ms":0}]}`,
-    `{"kind":"event","sensor":"gauge-7","body":"gauge-7 level=3.2","copies":[`
-      + `{"relay":"north.log","line":2,"time":"2027-01-07T08:00:00.1Z","delay_ms":0},`
-      + `{"relay":"south.log","line":2,"time":"2027-01-07T08:00:00.2Z","delay_ms":100}]}`,
-    `{"kind":"event","sensor":"gate-2","body":"gate-2 open","copies":[`
-      + `{"relay":"north.log","line":3,"time":"2027-01-07T08:00:00.15Z","delay_ms":0},`
-      + `{"relay":"south.log","line":1,"time":"2027-01-07T08:00:00.16Z","delay_ms":10}]}`,
-    `{"kind":"unmatched","sensor":"gauge-7","body":"gauge-7 level=3.1","copies":[`
-      + `{"relay":"south.log","line":3,"time":"2027-01-07T08:00:00.3Z","delay_ms":0}]}`,
+    unmatched_from("gauge-7", "gauge-7 level=3.1", [
+      original("north.log", 1, "2027-01-07T08:00:00Z", 0),
+    ]),
+    event_from("gauge-7", "gauge-7 level=3.2", [
+      original("north.log", 2, "2027-01-07T08:00:00.1Z", 0),
+      original("south.log", 2, "2027-01-07T08:00:00.2Z", 100),
+    ]),
+    event_from("gate-2", "gate-2 open", [
+      original("north.log", 3, "2027-01-07T08:00:00.15Z", 0),
+      original("south.log", 1, "2027-01-07T08:00:00.16Z", 10),
+    ]),
+    unmatched_from("gauge-7", "gauge-7 level=3.1", [
+      original("south.log", 3, "2027-01-07T08:00:00.3Z", 0),
+    ]),
   ])
   with_tool(() => {
     write_file("north.log", lines_of([
@@ -353,17 +358,19 @@ test "matches of different sensors may cross, but not those of one" with scenari
 
 test "a key names the sensor by the first word that begins with it" with scenarios {
   stdout = lines_of([
-    `{"kind":"event","sensor":"a7","body":"grid=4 id=a7 level=3","copies":[`
-      + `{"relay":"north.log","line":1,"time":"2027-01-07T08:00:00Z","delay_ms":0},`
-      + `{"relay":"south.log","line":5,"time":"2027-01-07T08:00:00.06Z","delay_ms":60}]}`,
-    `{"kind":"event","sensor":"g2","body":"open\tid=g2 id=a7","copies":[`
-      + `{"relay":"north.log","line":2,"time":"2027-01-07T08:00:00.01Z","delay_ms":0},`
-      + `{"relay":"south.log","line":1,"time":"2027-01-07T08:00:00.03Z","delay_ms":20}]}`,
-    `{"kind":"event","sensor":null,"body":"id= id=a7 reboot","copies":[`
-      + `{"relay":"north.log","line":3,"time":"2027-01-07T08:00:00.02Z","delay_ms":0},`
-      + `{"relay":"south.log","line":4,"time":"2027-01-07T08:00:00.05Z","delay_ms":30}]}`,
-    `{"kind":"unmatched","sensor":null,"body":"link up","copies":[`
-      + `{"relay":"south.log","line":3,"time":"2027-01-07T08:00:00.04Z","delay_ms":0}]}`,
+    event_from("a7", "grid=4 id=a7 level=3", [
+      original("north.log", 1, "2027-01-07T08:00:00Z", 0),
+      original("south.log", 5, "2027-01-07T08:00:00.06Z", 60),
+    ]),
+    event_from("g2", "open\tid=g2 id=a7", [
+      original("north.log", 2, "2027-01-07T08:00:00.01Z", 0),
+      original("south.log", 1, "2027-01-07T08:00:00.03Z", 20),
+    ]),
+    event_from(none, "id= id=a7 reboot", [
+      original("north.log", 3, "2027-01-07T08:00:00.02Z", 0),
+      original("south.log", 4, "2027-01-07T08:00:00.05Z", 30),
+    ]),
+    unmatched_from(none, "link up", [original("south.log", 3, "2027-01-07T08:00:00.04Z", 0)]),
   ])
   with_tool(() => {
     write_file("north.log", lines_of([
@@ -387,16 +394,16 @@ test "a key names the sensor by the first word that begins with it" with scenari
 test "words are counted across runs of blanks, and copies with no sensor keep one order"
     with scenarios {
   stdout = lines_of([
-    `{"kind":"event","sensor":"null","body":" v1 \t null ok","copies":[`
-      + `{"relay":"north.log","line":1,"time":"2027-01-07T08:00:00Z","delay_ms":0},`
-      + `{"relay":"south.log","line":3,"time":"2027-01-07T08:00:00.5Z","delay_ms":500}]}`,
-    `{"kind":"unmatched","sensor":null,"body":"boot","copies":[`
-      + `{"relay":"north.log","line":2,"time":"2027-01-07T08:00:00.1Z","delay_ms":0}]}`,
-    `{"kind":"event","sensor":null,"body":"sync","copies":[`
-      + `{"relay":"north.log","line":3,"time":"2027-01-07T08:00:00.2Z","delay_ms":0},`
-      + `{"relay":"south.log","line":1,"time":"2027-01-07T08:00:00.25Z","delay_ms":50}]}`,
-    `{"kind":"unmatched","sensor":null,"body":"boot","copies":[`
-      + `{"relay":"south.log","line":2,"time":"2027-01-07T08:00:00.4Z","delay_ms":0}]}`,
+    event_from("null", " v1 \t null ok", [
+      original("north.log", 1, "2027-01-07T08:00:00Z", 0),
+      original("south.log", 3, "2027-01-07T08:00:00.5Z", 500),
+    ]),
+    unmatched_from(none, "boot", [original("north.log", 2, "2027-01-07T08:00:00.1Z", 0)]),
+    event_from(none, "sync", [
+      original("north.log", 3, "2027-01-07T08:00:00.2Z", 0),
+      original("south.log", 1, "2027-01-07T08:00:00.25Z", 50),
+    ]),
+    unmatched_from(none, "boot", [original("south.log", 2, "2027-01-07T08:00:00.4Z", 0)]),
   ])
   with_tool(() => {
     write_file("north.log", lines_of([
@@ -417,20 +424,18 @@ test "words are counted across runs of blanks, and copies with no sensor keep on
 
 test "a sensor's own window may be narrower or wider" with scenarios {
   stdout = lines_of([
-    `{"kind":"unmatched","sensor":"pump","body":"pump ok","copies":[`
-      + `{"relay":"north.log","line":1,"time":"2027-01-07T08:00:00Z","delay_ms":0}]}`,
-    `{"kind":"event","sensor":"buoy","body":"buoy wave=2","copies":[`
-      + `{"relay":"north.log","line":2,"time":"2027-01-07T08:00:00.5Z","delay_ms":0},`
-      + `{"relay":"south.log","line":4,"time":"2027-01-07T08:00:30.5Z","delay_ms":30000}]}`,
-    `{"kind":"unmatched","sensor":"gate","body":"gate open","copies":[`
-      + `{"relay":"north.log","line":3,"time":"2027-01-07T08:00:00.6Z","delay_ms":0}]}`,
-    `{"kind":"event","sensor":"pump","body":"pump ok","copies":[`
-      + `{"relay":"north.log","line":4,"time":"2027-01-07T08:00:01Z","delay_ms":0},`
-      + `{"relay":"south.log","line":1,"time":"2027-01-07T08:00:01.1Z","delay_ms":100}]}`,
-    `{"kind":"unmatched","sensor":"pump","body":"pump ok","copies":[`
-      + `{"relay":"south.log","line":2,"time":"2027-01-07T08:00:02.1Z","delay_ms":0}]}`,
-    `{"kind":"unmatched","sensor":"gate","body":"gate open","copies":[`
-      + `{"relay":"south.log","line":3,"time":"2027-01-07T08:00:05.601Z","delay_ms":0}]}`,
+    unmatched_from("pump", "pump ok", [original("north.log", 1, "2027-01-07T08:00:00Z", 0)]),
+    event_from("buoy", "buoy wave=2", [
+      original("north.log", 2, "2027-01-07T08:00:00.5Z", 0),
+      original("south.log", 4, "2027-01-07T08:00:30.5Z", 30000),
+    ]),
+    unmatched_from("gate", "gate open", [original("north.log", 3, "2027-01-07T08:00:00.6Z", 0)]),
+    event_from("pump", "pump ok", [
+      original("north.log", 4, "2027-01-07T08:00:01Z", 0),
+      original("south.log", 1, "2027-01-07T08:00:01.1Z", 100),
+    ]),
+    unmatched_from("pump", "pump ok", [original("south.log", 2, "2027-01-07T08:00:02.1Z", 0)]),
+    unmatched_from("gate", "gate open", [original("south.log", 3, "2027-01-07T08:00:05.601Z", 0)]),
   ])
   with_tool(() => {
     write_file("north.log", lines_of([
@@ -454,18 +459,20 @@ test "a sensor's own window may be narrower or wider" with scenarios {
 
 test "all sensors' records come out in one order" with scenarios {
   stdout = lines_of([
-    `{"kind":"event","sensor":"b","body":"b x","copies":[`
-      + `{"relay":"north.log","line":2,"time":"2027-01-07T08:00:00Z","delay_ms":0},`
-      + `{"relay":"east.log","line":1,"time":"2027-01-07T08:00:00.05Z","delay_ms":50}]}`,
-    `{"kind":"event","sensor":"id=m","body":"id=m x","copies":[`
-      + `{"relay":"south.log","line":1,"time":"2027-01-07T08:00:00Z","delay_ms":0},`
-      + `{"relay":"east.log","line":2,"time":"2027-01-07T08:00:01.5Z","delay_ms":1500},`
-      + `{"relay":"north.log","line":3,"time":"2027-01-07T08:00:02Z","delay_ms":2000}]}`,
-    `{"kind":"event","sensor":"z","body":"z x","copies":[`
-      + `{"relay":"north.log","line":1,"time":"2027-01-07T08:00:00Z","delay_ms":0},`
-      + `{"relay":"south.log","line":3,"time":"2027-01-07T08:00:00.1Z","delay_ms":100}]}`,
-    `{"kind":"unmatched","sensor":"a","body":"a x","copies":[`
-      + `{"relay":"south.log","line":2,"time":"2027-01-07T08:00:00Z","delay_ms":0}]}`,
+    event_from("b", "b x", [
+      original("north.log", 2, "2027-01-07T08:00:00Z", 0),
+      original("east.log", 1, "2027-01-07T08:00:00.05Z", 50),
+    ]),
+    event_from("id=m", "id=m x", [
+      original("south.log", 1, "2027-01-07T08:00:00Z", 0),
+      original("east.log", 2, "2027-01-07T08:00:01.5Z", 1500),
+      original("north.log", 3, "2027-01-07T08:00:02Z", 2000),
+    ]),
+    event_from("z", "z x", [
+      original("north.log", 1, "2027-01-07T08:00:00Z", 0),
+      original("south.log", 3, "2027-01-07T08:00:00.1Z", 100),
+    ]),
+    unmatched_from("a", "a x", [original("south.log", 2, "2027-01-07T08:00:00Z", 0)]),
   ])
   with_tool(() => {
     write_file("south.log", lines_of([
@@ -628,13 +635,15 @@ test "a run that fails warns of no sensor" with scenarios {
 
 test "a resend is listed in its original's record" with scenarios {
   stdout = lines_of([
-    `{"kind":"event","body":"gauge-7 level=3.1","copies":[`
-      + `{"relay":"north.log","line":1,"time":"2027-01-07T08:00:00Z","delay_ms":0},`
-      + `{"relay":"north.log","line":2,"time":"2027-01-07T08:00:00.2Z","delay_ms":200,"resend":true},`
-      + `{"relay":"south.log","line":1,"time":"2027-01-07T08:00:00.25Z","delay_ms":250}]}`,
-    `{"kind":"event","body":"gate-2 open","copies":[`
-      + `{"relay":"north.log","line":3,"time":"2027-01-07T08:00:02Z","delay_ms":0},`
-      + `{"relay":"south.log","line":2,"time":"2027-01-07T08:00:02.1Z","delay_ms":100}]}`,
+    event("gauge-7 level=3.1", [
+      original("north.log", 1, "2027-01-07T08:00:00Z", 0),
+      resent("north.log", 2, "2027-01-07T08:00:00.2Z", 200),
+      original("south.log", 1, "2027-01-07T08:00:00.25Z", 250),
+    ]),
+    event("gate-2 open", [
+      original("north.log", 3, "2027-01-07T08:00:02Z", 0),
+      original("south.log", 2, "2027-01-07T08:00:02.1Z", 100),
+    ]),
   ])
   with_tool(() => {
     write_file("north.log", lines_of([
@@ -653,13 +662,15 @@ test "a resend is listed in its original's record" with scenarios {
 
 test "resends count from the original, to the last nanosecond, and make no event" with scenarios {
   stdout = lines_of([
-    `{"kind":"unmatched","body":"gate-2 open","copies":[`
-      + `{"relay":"north.log","line":1,"time":"2027-01-07T08:00:00Z","delay_ms":0},`
-      + `{"relay":"north.log","line":3,"time":"2027-01-07T08:00:00.3Z","delay_ms":300,"resend":true},`
-      + `{"relay":"north.log","line":4,"time":"2027-01-07T08:00:00.5Z","delay_ms":500,"resend":true}]}`,
-    `{"kind":"unmatched","body":"gate-2 open","copies":[`
-      + `{"relay":"north.log","line":5,"time":"2027-01-07T08:00:00.500000001Z","delay_ms":0},`
-      + `{"relay":"north.log","line":6,"time":"2027-01-07T08:00:00.9Z","delay_ms":399.999999,"resend":true}]}`,
+    unmatched("gate-2 open", [
+      original("north.log", 1, "2027-01-07T08:00:00Z", 0),
+      resent("north.log", 3, "2027-01-07T08:00:00.3Z", 300),
+      resent("north.log", 4, "2027-01-07T08:00:00.5Z", 500),
+    ]),
+    unmatched("gate-2 open", [
+      original("north.log", 5, "2027-01-07T08:00:00.500000001Z", 0),
+      resent("north.log", 6, "2027-01-07T08:00:00.9Z", 399.999999),
+    ]),
   ])
   with_tool(() => {
     write_file("north.log", lines_of([
@@ -677,14 +688,15 @@ test "resends count from the original, to the last nanosecond, and make no event
 
 test "another body in between ends the resends" with scenarios {
   stdout = lines_of([
-    `{"kind":"event","body":"gauge-7 level=3.1","copies":[`
-      + `{"relay":"north.log","line":1,"time":"2027-01-07T08:00:00Z","delay_ms":0},`
-      + `{"relay":"south.log","line":1,"time":"2027-01-07T08:00:00.05Z","delay_ms":50}]}`,
-    `{"kind":"event","body":"gate-2 open","copies":[`
-      + `{"relay":"north.log","line":2,"time":"2027-01-07T08:00:00.1Z","delay_ms":0},`
-      + `{"relay":"south.log","line":2,"time":"2027-01-07T08:00:00.15Z","delay_ms":50}]}`,
-    `{"kind":"unmatched","body":"gauge-7 level=3.1","copies":[`
-      + `{"relay":"north.log","line":3,"time":"2027-01-07T08:00:00.2Z","delay_ms":0}]}`,
+    event("gauge-7 level=3.1", [
+      original("north.log", 1, "2027-01-07T08:00:00Z", 0),
+      original("south.log", 1, "2027-01-07T08:00:00.05Z", 50),
+    ]),
+    event("gate-2 open", [
+      original("north.log", 2, "2027-01-07T08:00:00.1Z", 0),
+      original("south.log", 2, "2027-01-07T08:00:00.15Z", 50),
+    ]),
+    unmatched("gauge-7 level=3.1", [original("north.log", 3, "2027-01-07T08:00:00.2Z", 0)]),
   ])
   with_tool(() => {
     write_file("north.log", lines_of([
@@ -703,13 +715,15 @@ test "another body in between ends the resends" with scenarios {
 
 test "but not if it's another sensor's" with scenarios {
   stdout = lines_of([
-    `{"kind":"event","sensor":"gauge-7","body":"gauge-7 level=3.1","copies":[`
-      + `{"relay":"north.log","line":1,"time":"2027-01-07T08:00:00Z","delay_ms":0},`
-      + `{"relay":"south.log","line":1,"time":"2027-01-07T08:00:00.05Z","delay_ms":50},`
-      + `{"relay":"north.log","line":3,"time":"2027-01-07T08:00:00.2Z","delay_ms":200,"resend":true}]}`,
-    `{"kind":"event","sensor":"gate-2","body":"gate-2 open","copies":[`
-      + `{"relay":"north.log","line":2,"time":"2027-01-07T08:00:00.1Z","delay_ms":0},`
-      + `{"relay":"south.log","line":2,"time":"2027-01-07T08:00:00.15Z","delay_ms":50}]}`,
+    event_from("gauge-7", "gauge-7 level=3.1", [
+      original("north.log", 1, "2027-01-07T08:00:00Z", 0),
+      original("south.log", 1, "2027-01-07T08:00:00.05Z", 50),
+      resent("north.log", 3, "2027-01-07T08:00:00.2Z", 200),
+    ]),
+    event_from("gate-2", "gate-2 open", [
+      original("north.log", 2, "2027-01-07T08:00:00.1Z", 0),
+      original("south.log", 2, "2027-01-07T08:00:00.15Z", 50),
+    ]),
   ])
   with_tool(() => {
     write_file("north.log", lines_of([
@@ -728,13 +742,13 @@ test "but not if it's another sensor's" with scenarios {
 
 test "with a TIME of 0s, only a copy with the same time is a resend" with scenarios {
   stdout = lines_of([
-    `{"kind":"event","body":"gate-2 open","copies":[`
-      + `{"relay":"north.log","line":1,"time":"2027-01-07T08:00:00Z","delay_ms":0},`
-      + `{"relay":"north.log","line":2,"time":"2027-01-07T08:00:00Z","delay_ms":0,"resend":true},`
-      + `{"relay":"south.log","line":1,"time":"2027-01-07T08:00:00Z","delay_ms":0},`
-      + `{"relay":"south.log","line":2,"time":"2027-01-07T08:00:00Z","delay_ms":0,"resend":true}]}`,
-    `{"kind":"unmatched","body":"gate-2 open","copies":[`
-      + `{"relay":"north.log","line":3,"time":"2027-01-07T08:00:00.001Z","delay_ms":0}]}`,
+    event("gate-2 open", [
+      original("north.log", 1, "2027-01-07T08:00:00Z", 0),
+      resent("north.log", 2, "2027-01-07T08:00:00Z", 0),
+      original("south.log", 1, "2027-01-07T08:00:00Z", 0),
+      resent("south.log", 2, "2027-01-07T08:00:00Z", 0),
+    ]),
+    unmatched("gate-2 open", [original("north.log", 3, "2027-01-07T08:00:00.001Z", 0)]),
   ])
   with_tool(() => {
     write_file("south.log", lines_of([
@@ -753,11 +767,11 @@ test "with a TIME of 0s, only a copy with the same time is a resend" with scenar
 
 test "a copy that's earlier than the original is no resend" with scenarios {
   stdout = lines_of([
-    `{"kind":"unmatched","body":"gate-2 open","copies":[`
-      + `{"relay":"north.log","line":2,"time":"2027-01-07T08:00:00.9Z","delay_ms":0}]}`,
-    `{"kind":"event","body":"gate-2 open","copies":[`
-      + `{"relay":"north.log","line":1,"time":"2027-01-07T08:00:01Z","delay_ms":0},`
-      + `{"relay":"south.log","line":1,"time":"2027-01-07T08:00:01Z","delay_ms":0}]}`,
+    unmatched("gate-2 open", [original("north.log", 2, "2027-01-07T08:00:00.9Z", 0)]),
+    event("gate-2 open", [
+      original("north.log", 1, "2027-01-07T08:00:01Z", 0),
+      original("south.log", 1, "2027-01-07T08:00:01Z", 0),
+    ]),
   ])
   with_tool(() => {
     write_file("north.log", lines_of([
@@ -772,13 +786,15 @@ test "a copy that's earlier than the original is no resend" with scenarios {
 
 test "a resend with no sensor counts in the warning" with scenarios {
   stdout = lines_of([
-    `{"kind":"unmatched","sensor":null,"body":"boot","copies":[`
-      + `{"relay":"north.log","line":1,"time":"2027-01-07T08:00:00Z","delay_ms":0},`
-      + `{"relay":"north.log","line":3,"time":"2027-01-07T08:00:00.2Z","delay_ms":200,"resend":true}]}`,
-    `{"kind":"event","sensor":"7","body":"id=7 ok","copies":[`
-      + `{"relay":"north.log","line":2,"time":"2027-01-07T08:00:00.1Z","delay_ms":0},`
-      + `{"relay":"south.log","line":1,"time":"2027-01-07T08:00:00.15Z","delay_ms":50},`
-      + `{"relay":"south.log","line":2,"time":"2027-01-07T08:00:00.3Z","delay_ms":200,"resend":true}]}`,
+    unmatched_from(none, "boot", [
+      original("north.log", 1, "2027-01-07T08:00:00Z", 0),
+      resent("north.log", 3, "2027-01-07T08:00:00.2Z", 200),
+    ]),
+    event_from("7", "id=7 ok", [
+      original("north.log", 2, "2027-01-07T08:00:00.1Z", 0),
+      original("south.log", 1, "2027-01-07T08:00:00.15Z", 50),
+      resent("south.log", 2, "2027-01-07T08:00:00.3Z", 200),
+    ]),
   ])
   with_tool(() => {
     write_file("north.log", lines_of([
@@ -829,96 +845,152 @@ fn write_gate(relay: Str, times: [Int]) {
   write_file(relay, lines_of(times.map(ms => "{stamp_at(ms)} gate-2 open")))
 }
 
-// Spells each record as its kind and each copy's relay, line and delay, with a star for a resend.
-fn outline(arguments: Str) -> List<Text> {
-  result = run_command("--window 5s --resend 500ms {arguments}")
-  expect result.exit_code == 0 and result.stderr == ""
-  result.stdout.lines().map(line => {
-    record = json.decode<PrintedRecord>(line)
-    copies = record.copies.map(each => {
-      "{each.relay}:{each.line}+{each.delay_ms}{if each.resend == true { "*" } else { "" }}"
-    })
-
-    "{record.kind} {copies.join(" ")}"
-  })
-}
-
 test "a burst of late resends doesn't turn --resend off" with scenarios {
+  stdout = lines_of([
+    event("gate-2 open", [
+      original("north", 1, stamp_at(0), 0),
+      original("south", 1, stamp_at(4900), 4900),
+    ]),
+    unmatched("gate-2 open", [resent("south", 2, stamp_at(5200), 0)]),
+    unmatched("gate-2 open", [
+      original("north", 2, stamp_at(10_100), 0),
+      resent("north", 3, stamp_at(10_400), 300),
+    ]),
+    unmatched("gate-2 open", [
+      original("south", 3, stamp_at(15_300), 0),
+      resent("south", 4, stamp_at(15_600), 300),
+    ]),
+    unmatched("gate-2 open", [
+      original("north", 4, stamp_at(20_500), 0),
+      resent("north", 5, stamp_at(20_800), 300),
+    ]),
+    unmatched("gate-2 open", [
+      original("south", 5, stamp_at(25_700), 0),
+      resent("south", 6, stamp_at(26_000), 300),
+    ]),
+    unmatched("gate-2 open", [
+      original("north", 6, stamp_at(30_900), 0),
+      resent("north", 7, stamp_at(31_200), 300),
+    ]),
+    unmatched("gate-2 open", [
+      original("south", 7, stamp_at(36_100), 0),
+      resent("south", 8, stamp_at(36_400), 300),
+    ]),
+    unmatched("gate-2 open", [
+      original("north", 8, stamp_at(41_300), 0),
+      resent("north", 9, stamp_at(41_600), 300),
+    ]),
+    unmatched("gate-2 open", [
+      original("south", 9, stamp_at(46_500), 0),
+      resent("south", 10, stamp_at(46_800), 300),
+    ]),
+    event("gate-2 open", [
+      original("north", 10, stamp_at(3_600_000), 0),
+      original("south", 11, stamp_at(3_600_100), 100),
+      resent("north", 11, stamp_at(3_600_200), 200),
+    ]),
+    event("gate-2 open", [
+      original("north", 12, stamp_at(3_660_000), 0),
+      original("south", 12, stamp_at(3_660_100), 100),
+      resent("north", 13, stamp_at(3_660_200), 200),
+    ]),
+  ])
   with_tool(() => {
     pairs = [2, 4, 6, 8].flat_map(n => [5200 * n - 300, 5200 * n])
     write_gate("north", [0] + pairs + [3_600_000, 3_600_200, 3_660_000, 3_660_200])
     other_pairs = [1, 3, 5, 7, 9].flat_map(n => [5200 * n - 300, 5200 * n])
     write_gate("south", other_pairs + [3_600_100, 3_660_100])
-    expect outline("north south") == [
-      "event north:1+0 south:1+4900",
-      "unmatched south:2+0*",
-      "unmatched north:2+0 north:3+300*",
-      "unmatched south:3+0 south:4+300*",
-      "unmatched north:4+0 north:5+300*",
-      "unmatched south:5+0 south:6+300*",
-      "unmatched north:6+0 north:7+300*",
-      "unmatched south:7+0 south:8+300*",
-      "unmatched north:8+0 north:9+300*",
-      "unmatched south:9+0 south:10+300*",
-      "event north:10+0 south:11+100 north:11+200*",
-      "event north:12+0 south:12+100 north:13+200*",
-    ]
+    expect run_command("--window 5s --resend 500ms north south") == CommandResult { stdout }
   })
 }
 
 test "a late resend doesn't take the next event's copy" with scenarios {
+  stdout = lines_of([
+    event("gate-2 open", [
+      original("north", 1, stamp_at(0), 0),
+      original("south", 1, stamp_at(4900), 4900),
+    ]),
+    unmatched("gate-2 open", [resent("south", 2, stamp_at(5200), 0)]),
+    event("gate-2 open", [
+      original("north", 2, stamp_at(10_000), 0),
+      original("south", 3, stamp_at(14_900), 4900),
+    ]),
+  ])
   with_tool(() => {
     write_gate("north", [0, 10_000])
     write_gate("south", [4900, 5200, 14_900])
-    expect outline("north south")
-      == ["event north:1+0 south:1+4900", "unmatched south:2+0*", "event north:2+0 south:3+4900"]
+    expect run_command("--window 5s --resend 500ms north south") == CommandResult { stdout }
   })
 }
 
 test "a late resend is marked, and is no original for the copies after it" with scenarios {
+  stdout = lines_of([
+    event("gate-2 open", [
+      original("north", 1, stamp_at(0), 0),
+      original("south", 1, stamp_at(4800), 4800),
+    ]),
+    unmatched("gate-2 open", [resent("south", 2, stamp_at(5200), 0)]),
+    unmatched("gate-2 open", [original("south", 3, stamp_at(5400), 0)]),
+  ])
   with_tool(() => {
     write_gate("north", [0])
     write_gate("south", [4800, 5200, 5400])
-    expect outline("north south")
-      == ["event north:1+0 south:1+4800", "unmatched south:2+0*", "unmatched south:3+0"]
+    expect run_command("--window 5s --resend 500ms north south") == CommandResult { stdout }
   })
 }
 
 test "one original's late resends share a record, with delays from the earliest" with scenarios {
+  stdout = lines_of([
+    event("gate-2 open", [
+      original("north", 1, stamp_at(0), 0),
+      original("south", 1, stamp_at(4700), 4700),
+      resent("south", 2, stamp_at(5000), 5000),
+    ]),
+    unmatched("gate-2 open", [
+      resent("south", 3, stamp_at(5001), 0),
+      resent("south", 4, stamp_at(5200), 199),
+    ]),
+  ])
   with_tool(() => {
     write_gate("north", [0])
     write_gate("south", [4700, 5000, 5001, 5200])
-    expect outline("north south")
-      == ["event north:1+0 south:1+4700 south:2+5000*", "unmatched south:3+0* south:4+199*"]
+    expect run_command("--window 5s --resend 500ms north south") == CommandResult { stdout }
   })
 }
 
 test "two relays' late resends make no event" with scenarios {
+  stdout = lines_of([
+    event("gate-2 open", [
+      original("east", 1, stamp_at(0), 0),
+      original("north", 1, stamp_at(4900), 4900),
+      original("south", 1, stamp_at(4900), 4900),
+    ]),
+    unmatched("gate-2 open", [resent("north", 2, stamp_at(5200), 0)]),
+    unmatched("gate-2 open", [resent("south", 2, stamp_at(5200), 0)]),
+  ])
   with_tool(() => {
     write_gate("east", [0])
     for relay in ["north", "south"] { write_gate(relay, [4900, 5200]) }
-    expect outline("south north east") == [
-      "event east:1+0 north:1+4900 south:1+4900",
-      "unmatched north:2+0*",
-      "unmatched south:2+0*",
-    ]
+    expect run_command("--window 5s --resend 500ms south north east") == CommandResult { stdout }
   })
 }
 
 test "a resend is late by its sensor's own window, and its record names the sensor" with scenarios {
   stdout = lines_of([
-    `{"kind":"event","sensor":"gauge-7","body":"gauge-7 ok","copies":[`
-      + `{"relay":"north.log","line":1,"time":"2027-01-07T08:00:00Z","delay_ms":0},`
-      + `{"relay":"south.log","line":1,"time":"2027-01-07T08:00:00.3Z","delay_ms":300}]}`,
-    `{"kind":"event","sensor":"gate-2","body":"gate-2 open","copies":[`
-      + `{"relay":"north.log","line":2,"time":"2027-01-07T08:00:00.01Z","delay_ms":0},`
-      + `{"relay":"south.log","line":2,"time":"2027-01-07T08:00:00.31Z","delay_ms":300},`
-      + `{"relay":"south.log","line":4,"time":"2027-01-07T08:00:00.51Z","delay_ms":500,"resend":true}]}`,
-    `{"kind":"unmatched","sensor":"gauge-7","body":"gauge-7 ok","copies":[`
-      + `{"relay":"south.log","line":3,"time":"2027-01-07T08:00:00.5Z","delay_ms":0,"resend":true}]}`,
-    `{"kind":"event","sensor":"gauge-7","body":"gauge-7 ok","copies":[`
-      + `{"relay":"north.log","line":3,"time":"2027-01-07T08:00:00.7Z","delay_ms":0},`
-      + `{"relay":"south.log","line":5,"time":"2027-01-07T08:00:00.75Z","delay_ms":50}]}`,
+    event_from("gauge-7", "gauge-7 ok", [
+      original("north.log", 1, "2027-01-07T08:00:00Z", 0),
+      original("south.log", 1, "2027-01-07T08:00:00.3Z", 300),
+    ]),
+    event_from("gate-2", "gate-2 open", [
+      original("north.log", 2, "2027-01-07T08:00:00.01Z", 0),
+      original("south.log", 2, "2027-01-07T08:00:00.31Z", 300),
+      resent("south.log", 4, "2027-01-07T08:00:00.51Z", 500),
+    ]),
+    unmatched_from("gauge-7", "gauge-7 ok", [resent("south.log", 3, "2027-01-07T08:00:00.5Z", 0)]),
+    event_from("gauge-7", "gauge-7 ok", [
+      original("north.log", 3, "2027-01-07T08:00:00.7Z", 0),
+      original("south.log", 5, "2027-01-07T08:00:00.75Z", 50),
+    ]),
   ])
   with_tool(() => {
     write_file("north.log", lines_of([
