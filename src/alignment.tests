@@ -32,7 +32,7 @@ fn switching(
   copies_of(relayed(List.filled_by(count, event => event / period % 2), delay, is_carried))
 }
 
-test "any chain is lawful, and one that's called the best is" (
+test "any aligned chain is lawful, and one that's called the best has the best score" (
   drawn: List<Drawn>,
   window: Digit,
   radius: Digit,

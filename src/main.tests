@@ -11,7 +11,7 @@ import ./end_to_end/harness {
 import ./rulebook { Sighting }
 import ./samples { Digit, Drawn, Gap, Resent, copies_of, deal, deal_resent, in_archive_format }
 
-test "it lists each event, and each copy that's unmatched" with scenarios {
+test "the command lists each event, and each copy that's unmatched" with scenarios {
   stdout = lines_of([
     event("gauge-7 level=3.1", [
       original("north", 1, "2027-01-07T08:00:00Z", 0),
@@ -106,7 +106,7 @@ test "a blank last line gets no warning" with scenarios {
 
 const likely_cause = " (the last line has no ending, and may be cut off)"
 
-test "nor does a run that fails, but a bad line that may be cut off says so" with scenarios {
+test "a failed run has no warning, but its bad last line is put down to the cut" with scenarios {
   stderr = "relay-dedup: south.log:2: expected an RFC 3339 time, such as 2027-01-07T08:00:00.250Z"
     + "{likely_cause}\n"
   with_tool(() => {
@@ -116,7 +116,7 @@ test "nor does a run that fails, but a bad line that may be cut off says so" wit
   })
 }
 
-test "a bad line that's earlier isn't put down to the cut" with scenarios {
+test "a bad line before a cut-off one isn't put down to the cut" with scenarios {
   stderr = "relay-dedup: south.log:1: expected a body after the time\n"
   with_tool(() => {
     write_file("north.log", "2027-01-07T08:00:00Z gate-2 open\n")
@@ -148,7 +148,7 @@ test "wherever an archive is cut, the run says so or has only whole copies" with
   })
 }
 
-test "whichever reader is faster and whatever fails, the warnings are the same" with scenarios {
+test "no reader's speed or fault changes the cut-off warnings" with scenarios {
   with_tool(() => {
     write_file("a", north)
     write_file("z", north)
@@ -601,8 +601,12 @@ test "no sensor affects another" (sent: List<Sent>, window: Digit, own: Digit) w
   expect_sensors_apart(sent, window, own, "")
 }
 
-test "nor does it with --resend" (sent: List<Sent>, window: Digit, own: Digit, resend: Digit)
-    with scenarios {
+test "no sensor affects another with --resend" (
+  sent: List<Sent>,
+  window: Digit,
+  own: Digit,
+  resend: Digit,
+) with scenarios {
   expect_sensors_apart(sent, window, own, "--resend {resend}s")
 }
 
@@ -713,7 +717,7 @@ test "another body in between ends the resends" with scenarios {
   })
 }
 
-test "but not if it's another sensor's" with scenarios {
+test "another sensor's body in between doesn't end the resends" with scenarios {
   stdout = lines_of([
     event_from("gauge-7", "gauge-7 level=3.1", [
       original("north.log", 1, "2027-01-07T08:00:00Z", 0),

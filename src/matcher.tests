@@ -66,11 +66,17 @@ test "readers that race over conflicting archives never cause a crossing" {
   ])
 }
 
-test "nor do they over any archives" (drawn: List<Drawn>, window: Digit) {
+test "readers that race over any archives never cause a crossing" (
+  drawn: List<Drawn>,
+  window: Digit,
+) {
   expect_same_as_one_reader(Settings { window: window * second }, deal(drawn, 3))
 }
 
-test "nor with several sensors" (drawn: List<Drawn>, window: Digit) {
+test "readers that race over several sensors never cause a crossing" (
+  drawn: List<Drawn>,
+  window: Digit,
+) {
   archives = deal(drawn, 3).map(words => words.replace("a@", "s=a@"))
   expect_same_as_one_reader(
     Settings { window: window * second, field: Field.parse("s=") },
@@ -78,7 +84,7 @@ test "nor with several sensors" (drawn: List<Drawn>, window: Digit) {
   )
 }
 
-test "nor with resends" {
+test "readers that race over archives with resends never cause a crossing" {
   expect_same_as_one_reader(Settings { window: 4 * second, resend: 2 * second }, [
     "a@0 a@1 b@1 c@2 c@2 a@3",
     "b@3 b@5 a@4 c@5",

@@ -95,7 +95,7 @@ test effort_for {
   9_000_000 => Effort { limit: 32, radius: 1024 }
 }
 
-test "crowded archives keep the rules too" (drawn: List<Drawn>, window: Digit) {
+test "crowded archives keep the rules, and no event is split" (drawn: List<Drawn>, window: Digit) {
   expect_rules(grouped_in_a_crowd(window, deal(drawn, each(2, 3, 5))))
 }
 
@@ -118,7 +118,7 @@ test "a crowded body doesn't push out a rare one" {
   expect grouped_in_a_crowd(0, archives).records.count(record => record.body == "b") == 1
 }
 
-test "a rare body that repeats within twice the window has no such precedence" {
+test "a rare body that repeats within twice the window doesn't outrank a crowded one" {
   (other, expected) = each(("b@10", 3), ("b@11", 2))
   archives: List<Text> = [stuck(50, 0, 0) + "b@0 " + other, "b@0 " + stuck(50, 0, 0)]
   grouping = grouped_in_a_crowd(5, each(archives, archives.reversed()))
@@ -130,7 +130,7 @@ test "a lone alarm doesn't outrank other rare bodies, even if there's a crowd el
   expect grouped_in_a_crowd(5, archives).records.size == 2 + 2 + 9
 }
 
-test "nor do rare matches that are never made leave a lone alarm to the stuck sensor" {
+test "rare matches that are never made don't let a stuck sensor hide a lone alarm" {
   archives: List<Text> = ["b@0 b@0 x@0 " + stuck(9, 0, 0), stuck(9, 0, 0) + "x@0 b@0 b@0"]
   expect grouped_in_a_crowd(5, archives).records.count(record => record.body == "x") == 1
 }
@@ -232,7 +232,7 @@ test "whenever two relays are up or down, crowded bodies make no extra records" 
   expect_no_extra_record(stream(1, 240, 3), any_outages(), any_outages(), 4)
 }
 
-test "nor do they if each relay loses a copy now and then" {
+test "if two relays each lose a copy now and then, crowded bodies make no extra records" {
   (first_gap, second_gap) = (each(70, 110), each(90, 130))
   expect_no_extra_record(
     stream(each(1, 2, 3), 1000, each(2, 5)),
@@ -292,7 +292,7 @@ test "whatever a sensor's states and two relays' outages, crowding costs no matc
   }))
 }
 
-test "nor does it for any two archives whose times go forward, unless there's a lone alarm" (
+test "crowding costs two archives nothing, if times go forward and there's no lone alarm" (
   drawn: List<Drawn>,
   window: Digit,
 ) {

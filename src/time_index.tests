@@ -1,7 +1,7 @@
 // Three levels' worth of times that are too early and too late by turns, apart from the hits.
 type Place = Int where 0 <= it < 5000
 
-test "it finds what a plain search does" (hits: List<Place>, a: Place, b: Place) {
+test "the index finds what a plain search does" (hits: List<Place>, a: Place, b: Place) {
   var times = List<RelayTime>.filled_by(5000, at => if at % 2 == 0 { 9 } else { 21 })
   for at in hits { times[at] = 10 + at % 11 }
 
