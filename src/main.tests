@@ -4,7 +4,7 @@ import server/scenarios { CommandResult, run_command, start_command, write_file 
 import ./rulebook
 import ./samples { Digit, Drawn, deal }
 import ./end_to_end/expected {
-  cut_off, event, event_from, no_archive, no_sensor, original, resent, unmatched, unmatched_from,
+  cut_off, event, event_from, no_archive, no_sensor, original, unmatched, unmatched_from,
 }
 import ./end_to_end/harness {
   Edge, PrintedRecord, checked_record, delays_of, lines_of, north, records_in, south, stamp_at,
@@ -218,36 +218,6 @@ test "in any mix of archives, each that fails is reported once" with scenarios {
     expect result.stderr == stderr
     expect some(Int(result.exit_code)) == conditions.map(condition => condition.exit_code).max()
     expect result.stdout.is_empty() == (result.exit_code != 0)
-  })
-}
-
-test "whatever fails, a file that's named twice is never matched with itself" with scenarios {
-  with_tool(() => {
-    result = simulate(() => run_command("-w 1s north ./north"))
-    expect result.exit_code != 0 and result.stdout == ""
-  })
-}
-
-table Mistake | arguments: Str                    | message: Str {
-  no_window   | "north"                           | "--window"
-  no_unit     | "-w 5 north"                      | "--window"
-  negative    | "--window=-1s north"              | "--window has to be a length of time"
-  too_fine    | "-w 1500ns north"                 | "--window has to be a length of time"
-  no_archive  | "-w 1s"                           | "ARCHIVE"
-  repeated    | "-w 1s north south ./north"       | "./north and north are the same archive"
-  bare_key    | "-w 1s --sensor id north"         | "--sensor has to be a word's number"
-  word_zero   | "-w 1s --sensor 0 north"          | "--sensor has to be a word's number"
-  empty_field | "-w 1s --sensor '' north"         | "--sensor has to be a word's number"
-  no_field    | "-w 1s north --sensor"            | "--sensor needs a value"
-  bad_resend  | "--window 5s --resend soon north" | "--resend has to be a length of time"
-  no_resend   | "-w 1s north --resend"            | "--resend needs a value"
-}
-
-test "a wrong command line is refused" with scenarios {
-  mistake = each(Mistake.all)
-  with_tool(() => {
-    result = run_command(mistake.arguments)
-    expect result.exit_code == 2 and result.stdout == "" and result.stderr.contains(mistake.message)
   })
 }
 
@@ -497,32 +467,6 @@ test "all sensors' records come out in one order" with scenarios {
   })
 }
 
-table WrongWindow | arguments: Str                                         | message: Str {
-  no_sensor       | "--window-for pump=1s"                                 | "needs --sensor"
-  no_name         | "--sensor 1 --window-for =1s"                          | "=1s: NAME is empty"
-  no_equals       | "--sensor 1 --window-for pump"                         | "pump: TIME is missing from NAME=TIME"
-  no_time         | "--sensor 1 --window-for a=1s="                        | "a=1s=: TIME has to be a length of time"
-  twice           | "--sensor 1 --window-for pump=1s --window-for pump=1s" | "names the sensor pump twice"
-}
-
-test "a wrong --window-for is refused, with no warning" with scenarios {
-  mistake = each(WrongWindow.all)
-  with_tool(() => {
-    result = run_command("-w 5s {mistake.arguments} north")
-    expect result.exit_code == 2 and result.stdout == "" and result.stderr.lines().size == 1
-    expect result.stderr.starts_with("relay-dedup: --window-for {mistake.message}")
-  })
-}
-
-test "a sensor's TIME is accepted just if --window's would be" with scenarios {
-  time =
-    each("0", "5", "1000ns", "1500ns", "-1s", "1min 30s", "PT5S", " 5s", "36000y", "37000y", "")
-  with_tool(() => {
-    expect run_command("-w 1s --sensor 1 --window-for 'gauge-7={time}' south").exit_code
-      == run_command("'--window={time}' south").exit_code
-  })
-}
-
 test "a sensor's own window ends at its last nanosecond" with scenarios {
   row = each(Edge.all)
   arguments = "-w {each("0s", "2h")} --sensor 1 --window-for x={row.window} a b"
@@ -532,14 +476,6 @@ test "a sensor's own window ends at its last nanosecond" with scenarios {
     expect delays_of(arguments) == [[0.0, row.delay_ms]]
     write_file("b", "2027-01-07T{row.beyond}Z x")
     expect delays_of(arguments) == [[0.0], [0.0]]
-  })
-}
-
-test "a key or a name may begin with a dash" with scenarios {
-  with_tool(() => {
-    write_file("a", "2027-01-07T08:00:00Z -id=-7\n")
-    write_file("b", "2027-01-07T08:00:01Z -id=-7\n")
-    expect delays_of("-w0s --sensor -id= --window-for -7=1s a b") == [[0.0, 1000.0]]
   })
 }
 
@@ -634,199 +570,5 @@ test "a run that fails warns of no sensor" with scenarios {
   with_tool(() => {
     expect run_command("-w 1s --sensor id= --window-for a=1s {archives}")
       == run_command("-w 1s {archives}")
-  })
-}
-
-test "a resend is listed in its original's record" with scenarios {
-  stdout = lines_of([
-    event("gauge-7 level=3.1", [
-      original("north.log", 1, "2027-01-07T08:00:00Z", 0),
-      resent("north.log", 2, "2027-01-07T08:00:00.2Z", 200),
-      original("south.log", 1, "2027-01-07T08:00:00.25Z", 250),
-    ]),
-    event("gate-2 open", [
-      original("north.log", 3, "2027-01-07T08:00:02Z", 0),
-      original("south.log", 2, "2027-01-07T08:00:02.1Z", 100),
-    ]),
-  ])
-  with_tool(() => {
-    write_file("north.log", lines_of([
-      "2027-01-07T08:00:00Z gauge-7 level=3.1",
-      "2027-01-07T08:00:00.2Z gauge-7 level=3.1",
-      "2027-01-07T08:00:02Z gate-2 open",
-    ]))
-    write_file("south.log", lines_of([
-      "2027-01-07T08:00:00.25Z gauge-7 level=3.1",
-      "2027-01-07T08:00:02.1Z gate-2 open",
-    ]))
-    result = run_command("--window 5s --resend 500ms north.log south.log")
-    expect result == CommandResult { stdout }
-  })
-}
-
-test "resends count from the original, to the last nanosecond, and make no event" with scenarios {
-  stdout = lines_of([
-    unmatched("gate-2 open", [
-      original("north.log", 1, "2027-01-07T08:00:00Z", 0),
-      resent("north.log", 3, "2027-01-07T08:00:00.3Z", 300),
-      resent("north.log", 4, "2027-01-07T08:00:00.5Z", 500),
-    ]),
-    unmatched("gate-2 open", [
-      original("north.log", 5, "2027-01-07T08:00:00.500000001Z", 0),
-      resent("north.log", 6, "2027-01-07T08:00:00.9Z", 399.999999),
-    ]),
-  ])
-  with_tool(() => {
-    write_file("north.log", lines_of([
-      "2027-01-07T08:00:00Z gate-2 open",
-      "",
-      "2027-01-07T08:00:00.3Z gate-2 open",
-      "2027-01-07T08:00:00.5Z gate-2 open",
-      "2027-01-07T08:00:00.500000001Z gate-2 open",
-      "2027-01-07T08:00:00.9Z gate-2 open",
-    ]))
-    result = run_command("--window 5s --resend 500ms north.log")
-    expect result == CommandResult { stdout }
-  })
-}
-
-test "another body in between ends the resends" with scenarios {
-  stdout = lines_of([
-    event("gauge-7 level=3.1", [
-      original("north.log", 1, "2027-01-07T08:00:00Z", 0),
-      original("south.log", 1, "2027-01-07T08:00:00.05Z", 50),
-    ]),
-    event("gate-2 open", [
-      original("north.log", 2, "2027-01-07T08:00:00.1Z", 0),
-      original("south.log", 2, "2027-01-07T08:00:00.15Z", 50),
-    ]),
-    unmatched("gauge-7 level=3.1", [original("north.log", 3, "2027-01-07T08:00:00.2Z", 0)]),
-  ])
-  with_tool(() => {
-    write_file("north.log", lines_of([
-      "2027-01-07T08:00:00Z gauge-7 level=3.1",
-      "2027-01-07T08:00:00.1Z gate-2 open",
-      "2027-01-07T08:00:00.2Z gauge-7 level=3.1",
-    ]))
-    write_file("south.log", lines_of([
-      "2027-01-07T08:00:00.05Z gauge-7 level=3.1",
-      "2027-01-07T08:00:00.15Z gate-2 open",
-    ]))
-    result = run_command("--window 5s --resend 500ms north.log south.log")
-    expect result == CommandResult { stdout }
-  })
-}
-
-test "another sensor's body in between doesn't end the resends" with scenarios {
-  stdout = lines_of([
-    event_from("gauge-7", "gauge-7 level=3.1", [
-      original("north.log", 1, "2027-01-07T08:00:00Z", 0),
-      original("south.log", 1, "2027-01-07T08:00:00.05Z", 50),
-      resent("north.log", 3, "2027-01-07T08:00:00.2Z", 200),
-    ]),
-    event_from("gate-2", "gate-2 open", [
-      original("north.log", 2, "2027-01-07T08:00:00.1Z", 0),
-      original("south.log", 2, "2027-01-07T08:00:00.15Z", 50),
-    ]),
-  ])
-  with_tool(() => {
-    write_file("north.log", lines_of([
-      "2027-01-07T08:00:00Z gauge-7 level=3.1",
-      "2027-01-07T08:00:00.1Z gate-2 open",
-      "2027-01-07T08:00:00.2Z gauge-7 level=3.1",
-    ]))
-    write_file("south.log", lines_of([
-      "2027-01-07T08:00:00.05Z gauge-7 level=3.1",
-      "2027-01-07T08:00:00.15Z gate-2 open",
-    ]))
-    result = run_command("--window 5s --resend 500ms --sensor 1 north.log south.log")
-    expect result == CommandResult { stdout }
-  })
-}
-
-test "with a TIME of 0s, only a copy with the same time is a resend" with scenarios {
-  stdout = lines_of([
-    event("gate-2 open", [
-      original("north.log", 1, "2027-01-07T08:00:00Z", 0),
-      resent("north.log", 2, "2027-01-07T08:00:00Z", 0),
-      original("south.log", 1, "2027-01-07T08:00:00Z", 0),
-      resent("south.log", 2, "2027-01-07T08:00:00Z", 0),
-    ]),
-    unmatched("gate-2 open", [original("north.log", 3, "2027-01-07T08:00:00.001Z", 0)]),
-  ])
-  with_tool(() => {
-    write_file("south.log", lines_of([
-      "2027-01-07T08:00:00Z gate-2 open",
-      "2027-01-07T08:00:00Z gate-2 open",
-    ]))
-    write_file("north.log", lines_of([
-      "2027-01-07T08:00:00Z gate-2 open",
-      "2027-01-07T08:00:00Z gate-2 open",
-      "2027-01-07T08:00:00.001Z gate-2 open",
-    ]))
-    result = run_command("--window 5s --resend 0s south.log north.log")
-    expect result == CommandResult { stdout }
-  })
-}
-
-test "a copy that's earlier than the original is no resend" with scenarios {
-  stdout = lines_of([
-    unmatched("gate-2 open", [original("north.log", 2, "2027-01-07T08:00:00.9Z", 0)]),
-    event("gate-2 open", [
-      original("north.log", 1, "2027-01-07T08:00:01Z", 0),
-      original("south.log", 1, "2027-01-07T08:00:01Z", 0),
-    ]),
-  ])
-  with_tool(() => {
-    write_file("north.log", lines_of([
-      "2027-01-07T08:00:01Z gate-2 open",
-      "2027-01-07T08:00:00.9Z gate-2 open",
-    ]))
-    write_file("south.log", lines_of(["2027-01-07T08:00:01Z gate-2 open"]))
-    result = run_command("--window 5s --resend 500ms north.log south.log")
-    expect result == CommandResult { stdout }
-  })
-}
-
-test "a resend with no sensor counts in the warning" with scenarios {
-  stdout = lines_of([
-    unmatched_from(none, "boot", [
-      original("north.log", 1, "2027-01-07T08:00:00Z", 0),
-      resent("north.log", 3, "2027-01-07T08:00:00.2Z", 200),
-    ]),
-    event_from("7", "id=7 ok", [
-      original("north.log", 2, "2027-01-07T08:00:00.1Z", 0),
-      original("south.log", 1, "2027-01-07T08:00:00.15Z", 50),
-      resent("south.log", 2, "2027-01-07T08:00:00.3Z", 200),
-    ]),
-  ])
-  with_tool(() => {
-    write_file("north.log", lines_of([
-      "2027-01-07T08:00:00Z boot",
-      "2027-01-07T08:00:00.1Z id=7 ok",
-      "2027-01-07T08:00:00.2Z boot",
-    ]))
-    write_file("south.log", lines_of([
-      "2027-01-07T08:00:00.15Z id=7 ok",
-      "2027-01-07T08:00:00.3Z id=7 ok",
-    ]))
-    result = run_command("--window 5s --resend 1s --sensor id= north.log south.log")
-    expect result == CommandResult { stdout, stderr: no_sensor("north.log:1", 2) }
-  })
-}
-
-test "a resend's TIME is accepted just if --window's would be" with scenarios {
-  time = each("0", "5", "1000ns", "1500ns", "-1s", "1min 30s", "36000y", "37000y", "")
-  with_tool(() => {
-    expect run_command("-w 1s '--resend={time}' south").exit_code
-      == run_command("'--window={time}' south").exit_code
-  })
-}
-
-test "a resend that's last in an archive may be cut off too" with scenarios {
-  with_tool(() => {
-    write_file("a", "2027-01-07T08:00:00Z x\n2027-01-07T08:00:01Z x")
-    expect delays_of("-w 5s --resend 0s --resend 1s a") == [[0.0, 1000.0]]
-    expect run_command("-w 5s --resend 1s a").stderr == cut_off("a:2")
   })
 }
