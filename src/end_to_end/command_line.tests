@@ -1,6 +1,7 @@
 // Which command lines are accepted.
-import server/scenarios { run_command, write_file }
-import ./harness { delays_of, with_tool }
+import server/scenarios { CommandResult, run_command, write_file }
+import ./expected { event, original, unmatched }
+import ./harness { delays_of, lines_of, with_tool }
 
 table Mistake | arguments: Str                    | message: Str {
   no_window   | "north"                           | "--window"
@@ -71,5 +72,37 @@ test "whatever fails, a file that's named twice is never matched with itself" wi
   with_tool(() => {
     result = simulate(() => run_command("-w 1s north ./north"))
     expect result.exit_code != 0 and result.stdout == ""
+  })
+}
+
+test "the last --window counts, to its last nanosecond" with scenarios {
+  stdout = lines_of([
+    event("gate-2 open", [
+      original("north.log", 1, "2027-01-07T08:00:00Z", 0),
+      original("south.log", 1, "2027-01-07T08:00:00.25Z", 250),
+    ]),
+    unmatched("gate-2 shut", [original("north.log", 2, "2027-01-07T08:00:01Z", 0)]),
+    unmatched("gate-2 shut", [original("south.log", 2, "2027-01-07T08:00:01.250000001Z", 0)]),
+  ])
+  with_tool(() => {
+    write_file("north.log", lines_of([
+      "2027-01-07T08:00:00Z gate-2 open",
+      "2027-01-07T08:00:01Z gate-2 shut",
+    ]))
+    write_file("south.log", lines_of([
+      "2027-01-07T08:00:00.25Z gate-2 open",
+      "2027-01-07T08:00:01.250000001Z gate-2 shut",
+    ]))
+    result = run_command("--window 5s -w 250ms north.log south.log")
+    expect result == CommandResult { stdout }
+  })
+}
+
+test "a file that's named twice is refused, with both of its names" with scenarios {
+  stderr = lines_of(["relay-dedup: ./north.log and north.log are the same archive"])
+  with_tool(() => {
+    write_file("north.log", "2027-01-07T08:00:00Z gate-2 open\n")
+    result = run_command("--window 5s north.log ./north.log")
+    expect result == CommandResult { exit_code: 2, stderr }
   })
 }

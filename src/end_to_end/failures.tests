@@ -1,6 +1,6 @@
 // Archives that can't be read or parsed, and output that can't be written.
 import server/scenarios { CommandResult, run_command, start_command, write_file }
-import ./harness { south, with_tool }
+import ./harness { lines_of, south, with_tool }
 
 // What an archive can turn out to be, and what's reported after its name.
 table Condition | exit_code: Int | complaint: Str {
@@ -75,5 +75,23 @@ test "whatever fails, a run that succeeds has printed everything" with scenarios
     result = simulate(() => run_command("-w 1s north south"))
     expect result == expected
       or (result.exit_code != 0 and expected.stdout.starts_with(result.stdout))
+  })
+}
+
+test "a bad archive's first bad line and a missing one are both reported, with exit code 2"
+    with scenarios {
+  stderr = lines_of([
+    "relay-dedup: south.log:2: expected an RFC 3339 time, such as 2027-01-07T08:00:00.250Z",
+    "relay-dedup: west.log: no such file or folder",
+  ])
+  with_tool(() => {
+    write_file("north.log", "2027-01-07T08:00:00Z gate-2 open\n")
+    write_file("south.log", lines_of([
+      "2027-01-07T08:00:00Z gate-2 open",
+      "noon gate-2 shut",
+      "2027-01-07T08:00:02Z",
+    ]))
+    result = run_command("--window 5s west.log south.log north.log")
+    expect result == CommandResult { exit_code: 2, stderr }
   })
 }

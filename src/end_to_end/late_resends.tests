@@ -187,3 +187,35 @@ test "a resend is late by its sensor's own window, and its record names the sens
     expect result == CommandResult { stdout }
   })
 }
+
+test "a record of late resends goes by its earliest time, and then by its lowest line"
+    with scenarios {
+  stdout = lines_of([
+    event_from("a", "a ok", [
+      original("north.log", 1, "2027-01-07T08:00:00Z", 0),
+      original("south.log", 1, "2027-01-07T08:00:04Z", 4000),
+    ]),
+    unmatched_from("b", "b ok", [original("south.log", 2, "2027-01-07T08:00:06Z", 0)]),
+    unmatched_from("a", "a ok", [
+      resent("south.log", 5, "2027-01-07T08:00:06Z", 0),
+      resent("south.log", 3, "2027-01-07T08:00:07Z", 1000),
+      resent("south.log", 6, "2027-01-07T08:00:09Z", 3000),
+    ]),
+    unmatched_from("c", "c ok", [original("south.log", 4, "2027-01-07T08:00:06Z", 0)]),
+    unmatched_from("a", "a ok", [original("south.log", 7, "2027-01-07T08:00:09.001Z", 0)]),
+  ])
+  with_tool(() => {
+    write_file("north.log", "2027-01-07T08:00:00Z a ok\n")
+    write_file("south.log", lines_of([
+      "2027-01-07T08:00:04Z a ok",
+      "2027-01-07T08:00:06Z b ok",
+      "2027-01-07T08:00:07Z a ok",
+      "2027-01-07T08:00:06Z c ok",
+      "2027-01-07T08:00:06Z a ok",
+      "2027-01-07T08:00:09Z a ok",
+      "2027-01-07T08:00:09.001Z a ok",
+    ]))
+    result = run_command("--window 5s --resend 60s --sensor 1 north.log south.log")
+    expect result == CommandResult { stdout }
+  })
+}

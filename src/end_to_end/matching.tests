@@ -109,3 +109,134 @@ test "what's printed keeps every rule" (drawn: List<Drawn>, window: Digit) with 
     expect rulebook.is_in_order(records)
   })
 }
+
+test "a leap second, a zone and a tenth digit are read as times, and printed as written"
+    with scenarios {
+  stdout = lines_of([
+    event("gate-2 open", [
+      original("north.log", 1, "2026-12-31T23:59:60Z", 0),
+      original("south.log", 1, "2027-01-01T01:00:00.25+01:00", 250),
+    ]),
+    event("gate-2 shut", [
+      original("north.log", 2, "2027-01-01T00:00:02.0000000009Z", 0),
+      original("south.log", 2, "2026-12-31T19:00:03-05:00", 1000),
+    ]),
+  ])
+  with_tool(() => {
+    write_file("north.log", lines_of([
+      "\u{feff}2026-12-31T23:59:60Z\tgate-2 open",
+      "2027-01-01T00:00:02.0000000009Z gate-2 shut",
+    ]))
+    write_file("south.log", lines_of([
+      "2027-01-01T01:00:00.25+01:00 gate-2 open",
+      "2026-12-31T19:00:03-05:00 gate-2 shut",
+    ]))
+    result = run_command("--window 1s north.log south.log")
+    expect result == CommandResult { stdout }
+  })
+}
+
+test "bodies that differ only in case or by a space don't match" with scenarios {
+  stdout = lines_of([
+    unmatched("gate-2 open", [original("north.log", 1, "2027-01-07T08:00:00Z", 0)]),
+    unmatched("gate-2 open ", [original("south.log", 1, "2027-01-07T08:00:00.1Z", 0)]),
+    unmatched("Gate-2 open", [original("south.log", 2, "2027-01-07T08:00:00.2Z", 0)]),
+    event("note=\"3°C\\4\"", [
+      original("north.log", 2, "2027-01-07T08:00:01Z", 0),
+      original("south.log", 3, "2027-01-07T08:00:01.1Z", 100),
+    ]),
+  ])
+  with_tool(() => {
+    write_file("north.log", lines_of([
+      "2027-01-07T08:00:00Z gate-2 open",
+      "2027-01-07T08:00:01Z note=\"3°C\\4\"",
+    ]))
+    write_file("south.log", lines_of([
+      "2027-01-07T08:00:00.1Z gate-2 open ",
+      "2027-01-07T08:00:00.2Z Gate-2 open",
+      "2027-01-07T08:00:01.1Z note=\"3°C\\4\"",
+    ]))
+    result = run_command("--window 5s north.log south.log")
+    expect result == CommandResult { stdout }
+  })
+}
+
+test "a third relay doesn't stretch the window, and may order events in a circle" with scenarios {
+  stdout = lines_of([
+    event("gate-2 open", [
+      original("east.log", 1, "2027-01-07T08:00:00Z", 0),
+      original("north.log", 1, "2027-01-07T08:00:04Z", 4000),
+    ]),
+    unmatched("gate-2 open", [original("south.log", 1, "2027-01-07T08:00:08Z", 0)]),
+    event("a", [
+      original("east.log", 2, "2027-01-07T08:00:20Z", 0),
+      original("south.log", 3, "2027-01-07T08:00:23Z", 3000),
+    ]),
+    event("b", [
+      original("east.log", 3, "2027-01-07T08:00:21Z", 0),
+      original("north.log", 2, "2027-01-07T08:00:21Z", 0),
+    ]),
+    event("c", [
+      original("north.log", 3, "2027-01-07T08:00:22Z", 0),
+      original("south.log", 2, "2027-01-07T08:00:22Z", 0),
+    ]),
+  ])
+  with_tool(() => {
+    write_file("east.log", lines_of([
+      "2027-01-07T08:00:00Z gate-2 open",
+      "2027-01-07T08:00:20Z a",
+      "2027-01-07T08:00:21Z b",
+    ]))
+    write_file("north.log", lines_of([
+      "2027-01-07T08:00:04Z gate-2 open",
+      "2027-01-07T08:00:21Z b",
+      "2027-01-07T08:00:22Z c",
+    ]))
+    write_file("south.log", lines_of([
+      "2027-01-07T08:00:08Z gate-2 open",
+      "2027-01-07T08:00:22Z c",
+      "2027-01-07T08:00:23Z a",
+    ]))
+    result = run_command("--window 5s south.log north.log east.log")
+    expect result == CommandResult { stdout }
+  })
+}
+
+test "the most matches win, and then the closest, even if a clock steps back" with scenarios {
+  stdout = lines_of([
+    event("gate-2 open", [
+      original("north.log", 5, "2027-01-07T08:00:00Z", 0),
+      original("south.log", 4, "2027-01-07T08:00:01Z", 1000),
+    ]),
+    event("ok", [
+      original("north.log", 1, "2027-01-07T08:00:30Z", 0),
+      original("south.log", 1, "2027-01-07T08:00:33Z", 3000),
+    ]),
+    event("ok", [
+      original("north.log", 2, "2027-01-07T08:00:33Z", 0),
+      original("south.log", 2, "2027-01-07T08:00:36Z", 3000),
+    ]),
+    unmatched("ping", [original("north.log", 3, "2027-01-07T08:00:50Z", 0)]),
+    event("ping", [
+      original("south.log", 3, "2027-01-07T08:00:52Z", 0),
+      original("north.log", 4, "2027-01-07T08:00:53Z", 1000),
+    ]),
+  ])
+  with_tool(() => {
+    write_file("north.log", lines_of([
+      "2027-01-07T08:00:30Z ok",
+      "2027-01-07T08:00:33Z ok",
+      "2027-01-07T08:00:50Z ping",
+      "2027-01-07T08:00:53Z ping",
+      "2027-01-07T08:00:00Z gate-2 open",
+    ]))
+    write_file("south.log", lines_of([
+      "2027-01-07T08:00:33Z ok",
+      "2027-01-07T08:00:36Z ok",
+      "2027-01-07T08:00:52Z ping",
+      "2027-01-07T08:00:01Z gate-2 open",
+    ]))
+    result = run_command("--window 5s north.log south.log")
+    expect result == CommandResult { stdout }
+  })
+}
