@@ -6,7 +6,7 @@ import ./output_records { OutputRecord, records_of }
 import ./tracks { Track, Tracks }
 
 // What a record is sorted by: its earliest time, and then its first archive and its line there.
-pub data SortKey is Ordered { earliest: RelayTime, first_archive: Size, first_line: Int }
+pub data SortKey { earliest: RelayTime, first_archive: Size, first_line: Int }
 
 // A record to print, and where to find it: its track's index in `by_sensor`, and its own among that
 // track's records.
@@ -74,7 +74,7 @@ pub fn in_order(tracks: Tracks, records: [List<OutputRecord>]) -> List<Entry> {
     }
   }
 
-  entries.sort_by(entry => entry.key)
+  entries.sort_by(entry => (entry.key.earliest, entry.key.first_archive, entry.key.first_line))
   entries
 }
 
