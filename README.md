@@ -5,9 +5,9 @@ archive, stamped with the time that it arrived. So one event turns up many times
 the archives, and prints one record for each event, with the relays that carried it and their
 delays. It also lists the copies that it couldn't match.
 
-Two copies match only if they have the same text, or *body*, and their times are within the
-*forwarding window*, which you choose. Matches never *cross*, which means that two events can't be
-in one order in one archive and in the opposite order in another.
+Two copies match only if they're in different archives, have the same text, or *body*, and are no
+further apart in time than the *forwarding window*, which you choose. Matches never *cross*, which
+means that two events can't be in one order in one archive and in the opposite order in another.
 
 ## Running it
 Build the command in the project's top folder, and then give it the window and one archive for each
@@ -232,3 +232,16 @@ The rest is tried on examples and generated archives, by `stet test --scripts`.
   per event.
 - A million copies with 2% resent give one record per event, and resends that could set off a long
   chain of late ones don't slow the run.
+
+## Finding your way in the code
+A run goes through these modules in src/, starting from `main`:
+1. `command_line` turns the options into settings, and `duplicates` finds a file that's named twice.
+2. `readers` reads the archives at once, `archive` parses each, and `matcher` takes them in order.
+3. `tracks` parts an archive's copies by sensor, and `resends` sets the resends aside.
+4. `search` proposes matches for the originals, by the plan at its top, and `grouping` makes those
+   that the rules allow.
+5. `late_resends` and `output_records` decide which records exist, `ordering` sorts them, and
+   `report` prints them.
+
+Each module's tests are beside it. Those in src/end_to_end/ run the whole command on a simulated
+machine, and the scripts in test/ run the built program on pipes and large archives.
